@@ -1,0 +1,47 @@
+// The sequences as the search sees them: a code for each letter.
+
+import ./alphabet { Alphabet, code_of, hidden }
+
+pub data Dataset { symbol_count: Size, sequences: List<List<u8>> }
+
+// A letter that isn't in the alphabet. Both numbers count from 0.
+pub data BadLetter { sequence: Size, position: Size }
+
+BadLetter is Shown {
+  fn text(self) -> Text {
+    "sequences[{@sequence}] has a letter that isn't in the alphabet, at index {@position}"
+  }
+}
+
+// A stray letter is refused and not hidden, since it usually means the wrong alphabet, or a header
+// or a line break that would throw every later position off.
+pub fn encode(texts: [Text], alphabet: Alphabet) -> Dataset fails BadLetter {
+  var sequences = List<List<u8>>()
+  for sequence, text in texts {
+    var codes = List<u8>()
+    for position, letter in text.bytes {
+      codes.push(code_of(alphabet, letter) else fail BadLetter { sequence, position })
+    }
+
+    sequences.push(codes)
+  }
+
+  Dataset { symbol_count: alphabet.symbols.size, sequences }
+}
+
+// The positions from `start` up to `end`, none of which is hidden.
+pub data Stretch { start: Size, end: Size }
+
+// Returns the longest stretches that lie between a sequence's hidden positions, in order.
+pub fn stretches(codes: [u8]) -> List<Stretch> {
+  var found = List<Stretch>(), start: Size = 0
+  for at, code in codes {
+    if code == hidden {
+      if start < at { found.push(Stretch { start, end: at }) }
+      start = at + 1
+    }
+  }
+
+  if start < codes.size { found.push(Stretch { start, end: codes.size }) }
+  found
+}
