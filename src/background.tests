@@ -1,0 +1,30 @@
+import ./alphabet { dna }
+import ./dataset { encode }
+
+test "frequencies leave out hidden positions, and give an unseen symbol a chance" {
+  model = fit(encode(["AANNA", "C"], dna), :letters)
+  expect model.frequencies == [4.0 / 8.0, 2.0 / 8.0, 1.0 / 8.0, 1.0 / 8.0]
+  expect model.log_probability([0, 1, 3]).exp().is_near(0.5 * 0.25 * 0.125, 1e-12)
+}
+
+test "a pair isn't counted across a gap, or from one sequence to the next" {
+  // The only pair is one AA, and A is half of the four made-up observations.
+  model = fit(encode(["AANNA", "C"], dna), :pairs)
+  expect model.log_probability([0, 0]).exp().is_near(0.5 * 3.0 / 5.0, 1e-12)
+  expect model.log_probability([0, 1]).exp().is_near(0.5 * 1.0 / 5.0, 1e-12)
+}
+
+test "the order of a pair matters" {
+  model = fit(encode(["AC", "AC", "AC"], dna), :pairs)
+  expect model.log_probability([0, 1]) > model.log_probability([1, 0])
+}
+
+test "the chances of all the words of one length add up to 1" {
+  model = fit(encode([each("", "A", "CACACAGGNT")], dna), each(Background.all))
+  var total = 0.0
+  for word in 0..64 {
+    total += model.log_probability([u8(word / 16), u8(word / 4 % 4), u8(word % 4)]).exp()
+  }
+
+  expect total.is_near(1.0, 1e-12)
+}
