@@ -1,0 +1,97 @@
+// A choice of at most one site in each sequence, the pattern that it implies, and its score.
+//
+// The model is that some share of the sequences have a site, with every share equally likely. A
+// site is equally likely to be in any window, each of its columns has its own symbol frequencies,
+// and the background spells everything else. The share and the frequencies are integrated out.
+
+import ./scan { add_window_scores, stride_for }
+import ./space { Space, base_odds }
+
+pub type Alignment {
+  // The window that holds each track's site, if it has one.
+  pub readonly windows: List<Size?>,
+  pub readonly site_count: Size,
+  stride: Size,
+  // These two have `stride` items for each column. The logs include the pseudocounts.
+  counts: List<Int>,
+  count_logs: List<F32>,
+}
+
+// Returns an alignment with no sites.
+pub fn Alignment.new(space: Space) -> Alignment {
+  stride = stride_for(space.pseudocounts.size)
+  var count_logs = List.filled(space.width * stride, F32(0))
+  for column in 0..space.width {
+    for symbol, logs in space.count_logs { count_logs[column * stride + symbol] = logs[0] }
+  }
+
+  Alignment {
+    windows: List.filled(space.tracks.size, none),
+    site_count: 0,
+    stride,
+    counts: List.filled(count_logs.size, 0),
+    count_logs,
+  }
+}
+
+// Moves a track's site to a window, or takes it away.
+pub fn Alignment.set(edit self, space: Space, track: Size, window: Size?) {
+  if @windows[track] is some(previous) { @tally(space, space.word(track, previous), -1) }
+  if window is some(next) { @tally(space, space.word(track, next), 1) }
+  @windows[track] = window
+}
+
+fn Alignment.tally(edit self, space: Space, word: [u8], change: Int) {
+  @site_count += change
+  for column, symbol in word {
+    cell = column * @stride + symbol
+    @counts[cell] += change
+    @count_logs[cell] = space.count_logs[symbol][@counts[cell]]
+  }
+}
+
+// The natural log of how much likelier these sites are than no sites at all.
+pub fn Alignment.score(self, space: Space) -> F64 {
+  prior_weight = space.pseudocounts.sum()
+  var total = -log_choose(space.tracks.size, @site_count)
+  total -= F64(space.width) * log_rising(prior_weight, @site_count)
+  for column in 0..space.width {
+    for symbol, pseudocount in space.pseudocounts {
+      total += log_rising(pseudocount, @counts[column * @stride + symbol])
+    }
+  }
+
+  for track, choice in @windows {
+    if choice is some(window) {
+      total += base_odds(space.model, space.word(track, window), space.tracks[track].starts.size)
+    }
+  }
+
+  total
+}
+
+// For a track that has no site, sets `gains` to what a site in each window would add to the score.
+pub fn Alignment.score_windows(self, space: Space, track: Size, edit gains: List<F32>) {
+  require @windows[track] is none
+
+  odds_of_a_site = F64(@site_count + 1) / F64(space.tracks.size - @site_count)
+  column_total = F64(@site_count) + space.pseudocounts.sum()
+  common = F32(odds_of_a_site.ln() - F64(space.width) * column_total.ln())
+
+  gains.clear()
+  gains.extend(space.tracks[track].base_odds)
+  for edit gain in gains { gain += common }
+
+  var first = 0
+  for stretch in space.tracks[track].stretches {
+    codes = space.tracks[track].codes[stretch.start..stretch.end]
+    next = first + codes.size - space.width + 1
+    add_window_scores(codes, @count_logs, @stride, edit gains[first..next])
+    first = next
+  }
+}
+
+// ln(x (x + 1) … (x + count - 1))
+fn log_rising(x: F64, count: Int) -> F64 { (x + F64(count)).ln_gamma() - x.ln_gamma() }
+
+fn log_choose(n: Int, k: Int) -> F64 { log_rising(F64(n - k + 1), k) - log_rising(1.0, k) }

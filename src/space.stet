@@ -1,0 +1,66 @@
+// The windows that a search chooses among, and all that can be worked out before it starts.
+
+import ./background { Background, Model, fit }
+import ./dataset { Dataset, Stretch, stretches }
+import ./sites { Width, open_starts }
+
+// A sequence that has room for a site. Its windows are numbered by their positions in `starts`.
+pub data Track {
+  sequence: Size,
+  codes: List<u8>,
+  starts: List<Size>,
+  // The stretches that hold those windows.
+  stretches: List<Stretch>,
+  // For each window, the part of its log odds that doesn't depend on the pattern.
+  base_odds: List<F32>,
+}
+
+pub data Space {
+  width: Width,
+  tracks: List<Track>,
+  model: Model,
+  // The Dirichlet prior of a column, as a made-up count for each symbol.
+  pseudocounts: List<F64>,
+  // ln(count + pseudocount), by symbol and then by count.
+  count_logs: List<List<F32>>,
+}
+
+pub fn Space.new(dataset: Dataset, width: Width, background: Background) -> Space {
+  model = fit(dataset, background)
+  var tracks = List<Track>()
+  for sequence, codes in dataset.sequences {
+    track = Track(sequence, codes, width, model)
+    if not track.starts.is_empty() { tracks.push(track) }
+  }
+
+  // This is 2 for DNA and about 4.5 for proteins, whose columns take more sites to learn.
+  prior_weight = F64(dataset.symbol_count).sqrt()
+  pseudocounts = model.frequencies.map(frequency => prior_weight * frequency)
+  count_logs = pseudocounts.map(pseudocount => {
+    List.filled_by(tracks.size + 1, count => F32((F64(count) + pseudocount).ln()))
+  })
+
+  Space { width, tracks, model, pseudocounts, count_logs }
+}
+
+fn Track.new(sequence: Size, codes: [u8], width: Width, model: Model) -> Track {
+  starts = open_starts(codes, width)
+  Track {
+    sequence,
+    codes,
+    stretches: stretches(codes).filter(stretch => stretch.end - stretch.start >= width),
+    base_odds: starts.map(start => F32(base_odds(model, codes[start..start + width], starts.size))),
+    starts,
+  }
+}
+
+// A site counts for more if the background seldom spells its word, and for less if it was picked
+// from among many windows.
+pub fn base_odds(model: Model, word: [u8], window_count: Size) -> F64 {
+  -model.log_probability(word) - F64(window_count).ln()
+}
+
+pub fn Space.word(self, track: Size, window: Size) -> [u8] {
+  start = @tracks[track].starts[window]
+  @tracks[track].codes[start..start + @width]
+}
