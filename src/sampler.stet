@@ -1,0 +1,108 @@
+// The Gibbs sampler, which looks for the alignment with the highest score.
+
+import random { Rng }
+import ./alignment { Alignment }
+import ./scan { draw }
+import ./space { Space }
+
+// One site isn't a shared pattern.
+pub const min_sites = 2
+
+// How often the sampler stops to see which peak it's near.
+const sweeps_per_climb = 10
+
+// A climb ignores a gain below this, which may only be rounding.
+const least_gain = 1e-6
+
+// Runs the sampler from a guess, and returns the best alignment that it came near.
+pub fn sample(space: Space, take guess: Alignment, sweeps: Int, edit rng: Rng) -> Alignment {
+  var current = guess, gains = List<F32>()
+  var best = climb(space, current, edit gains)
+  for sweep in 1..=sweeps {
+    for track in 0..space.tracks.size { redraw(space, edit current, track, edit gains, edit rng) }
+
+    if sweep % sweeps_per_climb == 0 or sweep == sweeps {
+      peak = climb(space, current, edit gains)
+      if peak.score(space) > best.score(space) { best = peak }
+    }
+  }
+
+  best
+}
+
+// Draws a track's site anew, from the pattern that the other sites imply.
+fn redraw(
+  space: Space,
+  edit alignment: Alignment,
+  track: Size,
+  edit gains: List<F32>,
+  edit rng: Rng,
+) {
+  choose_site(
+    space,
+    edit alignment,
+    track,
+    edit gains,
+    (edit choices) => draw(edit choices, edit rng),
+  )
+}
+
+// Sets a track aside, and has `pick` choose among its windows by their gains. Having no site is one
+// more choice, unless that would leave too few. `gains` is scratch space.
+fn choose_site(
+  space: Space,
+  edit alignment: Alignment,
+  track: Size,
+  edit gains: List<F32>,
+  pick: fn(edit [F32]) -> Size,
+) {
+  alignment.set(space, track, none)
+  alignment.score_windows(space, track, edit gains)
+  window_count = gains.size
+  if alignment.site_count >= min_sites { gains.push(0.0) }
+  choice = pick(edit gains)
+  if choice < window_count { alignment.set(space, track, choice) }
+}
+
+// Makes the best move for each track, and for all of them together, until none helps. A sample
+// always has some poor sites, which this drops or moves.
+fn climb(space: Space, take start: Alignment, edit gains: List<F32>) -> Alignment {
+  var alignment = start
+  loop {
+    before = alignment.score(space)
+    for track in 0..space.tracks.size {
+      choose_site(space, edit alignment, track, edit gains, (edit choices) => find_largest(choices))
+    }
+
+    alignment = best_shift(space, alignment)
+    if not (alignment.score(space) > before + least_gain) { return alignment }
+  }
+}
+
+fn find_largest(gains: [F32]) -> Size {
+  largest = gains.max() else panic("a track has at least one window")
+  gains.find(largest) else panic("no gain is NaN")
+}
+
+// The sites can settle on a motif's edge, all off by the same amount, and no move of a single site
+// can mend that. So this tries sliding them all.
+fn best_shift(space: Space, alignment: Alignment) -> Alignment {
+  candidates = [0, -1, 1, -2, 2].map(offset => shifted(space, alignment, offset))
+  candidates.max_by(candidate => {
+    if candidate.site_count >= min_sites { candidate.score(space) } else { -F64.infinity() }
+  }) else panic("there are candidates")
+}
+
+// A site is dropped if it would leave its sequence or meet a hidden position.
+fn shifted(space: Space, alignment: Alignment, offset: Int) -> Alignment {
+  var moved = Alignment(space)
+  for track, choice in alignment.windows {
+    window = choice else continue
+    starts = space.tracks[track].starts
+    if starts.get(window + offset) == starts[window] + offset {
+      moved.set(space, track, window + offset)
+    }
+  }
+
+  moved
+}

@@ -1,0 +1,59 @@
+import ./alphabet { dna }
+import ./dataset { encode }
+
+fn aligned(space: Space, windows: [Size?]) -> Alignment {
+  var alignment = Alignment(space)
+  for track, window in windows { alignment.set(space, track, window) }
+  alignment
+}
+
+test "redraws visit each alignment as often as its score says they should" {
+  space = Space(encode(["ACG", "CGT", "ACC"], dna), 2, :letters)
+  var weights = Map<List<Size?>, F64>()
+  choices: List<Size?> = [none, 0, 1]
+  for number in 0..27 {
+    alignment = aligned(space, [choices[number / 9], choices[number / 3 % 3], choices[number % 3]])
+    if alignment.site_count >= 2 { weights[alignment.windows] = alignment.score(space).exp() }
+  }
+
+  var current = aligned(space, [0, 0, 0]), gains = List<F32>(), rng = random.new(1)
+  var visits = Map<List<Size?>, Int>()
+  for step in 0..30_000 {
+    redraw(space, edit current, step % 3, edit gains, edit rng)
+    visits.increment(current.windows)
+  }
+
+  expect visits.size == weights.size
+  total = weights.values().sum()
+  for windows, weight in weights {
+    expect (F64(visits.get(windows) else 0) / 30_000.0 - weight / total).abs() < 0.01
+  }
+}
+
+// GATTACAG starts at 2, 3, 4 and 2, and the last sequence doesn't have it.
+fn gattacag_space() -> Space {
+  texts: List<Text> = [
+    "CCGATTACAGTT", "TCGGATTACAGCC", "CTGTGATTACAGGA", "TAGATTACAGAG", "CCCGGCCTCGCC",
+  ]
+  Space(encode(texts, dna), 8, :letters)
+}
+
+test "a climb slides sites that are all off by the same amount, and drops one that doesn't fit" {
+  space = gattacag_space()
+  off = each(-2..=2)
+  var gains = List<F32>()
+  peak = climb(space, aligned(space, [2 + off, 3 + off, 4 + off, 2 + off, 0]), edit gains)
+  expect peak.windows == [2, 3, 4, 2, none]
+}
+
+test "a slide drops a site rather than move it past an end or across a gap" {
+  space = Space(encode(["ACG", "ACNGT", "ACG"], dna), 2, :letters)
+  expect shifted(space, aligned(space, [0, 0, 1]), 1).windows == [1, none, none]
+  expect shifted(space, aligned(space, [0, 1, 1]), -1).windows == [none, none, 0]
+}
+
+test "sampling gets from a wrong guess to the shared word" {
+  space = gattacag_space()
+  var rng = random.new(each(0..5))
+  expect sample(space, aligned(space, [0, 5, 0, 4, 1]), 100, edit rng).windows == [2, 3, 4, 2, none]
+}
