@@ -13,6 +13,11 @@ pub type Model {
   log_next: List<List<F64>>,  // By the previous symbol, and then by the next.
 }
 
+// In a small dataset, many of the copies of a pair can be the motif's own, and a model that learned
+// those would explain the motif away. So a pair is expected to be within about 14% (one over the
+// root of this) of what its letters predict, until plenty of data says otherwise.
+const pair_smoothing = 50.0
+
 // Fits a model to the positions that aren't hidden.
 pub fn fit(dataset: Dataset, background: Background) -> Model {
   symbol_count = dataset.symbol_count
@@ -25,20 +30,20 @@ pub fn fit(dataset: Dataset, background: Background) -> Model {
     }
   }
 
-  frequencies = smoothed(singles, List.filled(symbol_count, 1.0 / F64(symbol_count)))
+  frequencies = smoothed(singles, List.filled(symbol_count, 1.0 / F64(symbol_count)), 1.0)
   log_first = logs(frequencies)
   log_next = match background {
     :letters => List.filled(symbol_count, log_first)
-    :pairs => pairs.map(followers => logs(smoothed(followers, frequencies)))
+    :pairs => pairs.map(followers => logs(smoothed(followers, frequencies, pair_smoothing)))
   }
 
   Model { frequencies, log_first, log_next }
 }
 
-// Turns counts into probabilities. It adds as many made-up observations as there are symbols,
-// shared out by `prior`, so that nothing is impossible.
-fn smoothed(counts: [Int], prior: [F64]) -> List<F64> {
-  added = F64(counts.size)
+// Turns counts into probabilities. It adds `per_symbol` made-up observations for each symbol, and
+// shares them out by `prior`, so that nothing is impossible.
+fn smoothed(counts: [Int], prior: [F64], per_symbol: F64) -> List<F64> {
+  added = per_symbol * F64(counts.size)
   total = F64(counts.sum()) + added
   List.filled_by(counts.size, symbol => (F64(counts[symbol]) + added * prior[symbol]) / total)
 }

@@ -8,10 +8,10 @@ test "frequencies leave out hidden positions, and give an unseen symbol a chance
 }
 
 test "a pair isn't counted across a gap, or from one sequence to the next" {
-  // The only pair is one AA, and A is half of the four made-up observations.
+  // The only pair is one AA, and A is half of the 200 made-up observations.
   model = fit(encode(["AANNA", "C"], dna), :pairs)
-  expect model.log_probability([0, 0]).exp().is_near(0.5 * 3.0 / 5.0, 1e-12)
-  expect model.log_probability([0, 1]).exp().is_near(0.5 * 1.0 / 5.0, 1e-12)
+  expect model.log_probability([0, 0]).exp().is_near(0.5 * 101.0 / 201.0, 1e-12)
+  expect model.log_probability([0, 1]).exp().is_near(0.5 * 50.0 / 201.0, 1e-12)
 }
 
 test "the order of a pair matters" {

@@ -13,8 +13,9 @@ pub spec fn is_open(codes: [u8], start: Int, end: Int) -> Bool {
   0 <= start < end <= codes.size and every at in start..end { codes[at] != hidden }
 }
 
-pub spec fn Site.is_open_in(self, dataset: Dataset) -> Bool {
-  @sequence < dataset.sequences.size and is_open(dataset.sequences[@sequence], @start, @end)
+pub spec fn is_open_site(dataset: Dataset, site: Site) -> Bool {
+  site.sequence < dataset.sequences.size
+    and is_open(dataset.sequences[site.sequence], site.start, site.end)
 }
 
 pub spec fn Site.covers(self, sequence: Int, at: Int) -> Bool {

@@ -1,0 +1,44 @@
+// One whole search for a motif.
+
+import parallel
+import random
+import ./alignment { Alignment }
+import ./dataset { Dataset }
+import ./guess
+import ./options { Options }
+import ./sampler { min_sites, sample }
+import ./sites { Site }
+import ./space { Space }
+
+// The score is in bits.
+pub data Find { sites: List<Site>, score: F64 }
+
+// Runs the sampler from several guesses, and keeps the best result. Returns none if fewer than two
+// sequences have room for a site.
+pub fn search(dataset: Dataset, options: Options, seed: u64) -> Find? {
+  space = Space(dataset, options.width, options.background)
+  if space.tracks.size < min_sites { return none }
+
+  best = best_alignment(space, options, seed)
+  Find { sites: sites_of(space, best.windows), score: best.score(space) / F64(2).ln() }
+}
+
+fn best_alignment(space: Space, options: Options, seed: u64) -> Alignment {
+  results = parallel.filled_by(options.restarts, restart => {
+    var rng = random.stream(seed, restart)
+    sample(space, guess.at_random(space, edit rng), options.sweeps, edit rng)
+  })
+
+  results.max_by(alignment => alignment.score(space)) else panic("there's at least one restart")
+}
+
+fn sites_of(space: Space, windows: [Size?]) -> List<Site> {
+  var sites = List<Site>()
+  for index, track in space.tracks {
+    window = windows[index] else continue
+    start = track.starts[window]
+    sites.push(Site { sequence: track.sequence, start, end: start + space.width })
+  }
+
+  sites
+}

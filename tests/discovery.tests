@@ -1,0 +1,96 @@
+import motif { Alphabet, BadLetter, Options, Site, discover }
+import random
+import ./planted { noise, plant }
+
+fn quick(width: Int) -> Options { Options { width, restarts: 3, sweeps: 30 } }
+
+// Noise sometimes spells most of a motif by chance, and no search can tell that from a planted
+// copy.
+fn copies_of(word: Str, sequences: [Text]) -> List<Site> {
+  var sites = List<Site>()
+  for sequence, text in sequences {
+    for start in 0..=text.size - word.size {
+      var matches = 0
+      for column, letter in word.bytes { matches += Int(text[start + column] == letter) }
+      if 3 * matches >= 2 * word.size {
+        sites.push(Site { sequence, start, end: start + word.size })
+      }
+    }
+  }
+
+  sites
+}
+
+test "an imperfect motif is found, and the sequences that lack it get no site" {
+  var rng = random.new(each(1..4))
+  var sequences = noise(edit rng, 20, 60)
+  planted = plant(edit rng, edit sequences[..14], "TGACGTCATCGAGCTT", 0, 60)
+  found = discover(sequences, Options { ..quick(16), background: each(motif.Background.all) })
+  expect found.size == 1
+  expect found[0].consensus() == "TGACGTCATCGAGCTT"
+  expect found[0].sites[..14] == planted
+  expect found[0].sites == copies_of("TGACGTCATCGAGCTT", sequences)
+}
+
+test "masking the stronger motif lets the weaker one be found" {
+  var rng = random.new(1)
+  var sequences = noise(edit rng, 20, 70)
+  stronger = plant(edit rng, edit sequences, "TGACGTCATCGAGCTT", 0, 35)
+  weaker = plant(edit rng, edit sequences[..13], "CCATAAGGTTAGACTC", 35, 70)
+  found = discover(sequences, Options { ..quick(16), motifs: 2 })
+  expect found.size == 2 and found[0].sites == stronger and found[1].sites[..13] == weaker
+  expect found[1].sites == copies_of("CCATAAGGTTAGACTC", sequences)
+}
+
+test "a motif is found in proteins" {
+  var rng = random.new(1)
+  var sequences = noise(edit rng, 12, 50, motif.protein.symbols)
+  planted = plant(edit rng, edit sequences[..10], "GPSGCGKT", 0, 50, motif.protein.symbols)
+  found = discover(sequences, Options { ..quick(8), alphabet: motif.protein })
+  expect found[0].consensus() == "GPSGCGKT"
+
+  // By chance, NQCGCMKQ agrees with planted copies in five of its eight columns.
+  expect found[0].sites == planted + [Site { sequence: 10, start: 42, end: 50 }]
+}
+
+test "the background keeps a skewed composition from passing for the motif" {
+  var rng = random.new(1)
+  var sequences = noise(edit rng, 20, 60, "AAAAAAAAAAAACGT")
+  _ = plant(edit rng, edit sequences[..10], "CGTGCTGC", 0, 60)
+  expect discover(sequences, Options { width: 8 })[0].consensus() == "CGTGCTGC"
+}
+
+test "a site can touch either end, and sequences with no room keep their numbers" {
+  sequences: List<Text> = ["", "GATTACAGcc", "GAT", "ctgattacag", "GATTNCAG", "GATTACAG"]
+  found = discover(sequences, Options { ..quick(8), motifs: 3, background: :letters })
+  expect found.size == 1
+  expect found[0].sites == [
+    Site { sequence: 1, start: 0, end: 8 },
+    Site { sequence: 3, start: 2, end: 10 },
+    Site { sequence: 5, start: 0, end: 8 },
+  ]
+
+  expect found[0].symbols == "ACGT"
+  expect found[0].counts[0] == [0, 0, 3, 0] and found[0].counts[1] == [3, 0, 0, 0]
+}
+
+test "a tie in the consensus goes to the alphabet's first symbol" {
+  expect discover(["ab", "ba"], Options { ..quick(2), alphabet: Alphabet("ba") })[0].consensus()
+    == "bb"
+}
+
+test "nothing is found unless two sequences have room for a site" {
+  expect discover([], quick(4)).is_empty()
+  expect discover(["ACGTACGT", "ACG"], quick(4)).is_empty()
+  expect discover(["ACGT", "ACGT"], quick(Int.max_value())).is_empty()
+}
+
+expect discover(["ACGT", "ACGU"], quick(2)) fails BadLetter { sequence: 1, position: 3 }
+
+test "the seed alone decides what chance picks" {
+  var rng = random.new(1)
+  sequences = noise(edit rng, 10, 60)
+  options = Options { ..quick(8), motifs: 3, sweeps: 5 }
+  expect discover(sequences, options) == discover(sequences, options)
+  expect discover(sequences, options) != discover(sequences, Options { ..options, seed: 1 })
+}

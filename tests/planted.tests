@@ -1,0 +1,33 @@
+// Makes random sequences, and hides motifs in them at known places.
+
+import motif { Site }
+import random { Rng }
+
+pub fn noise(edit rng: Rng, count: Size, length: Size, letters: Str = "ACGT") -> List<Text> {
+  List.filled_by(count, _ => {
+    List.filled_by(length, _ => letters[rng.below(letters.size)]).utf8_lossy()
+  })
+}
+
+// Writes `word` somewhere between `from` and `to` in each of the sequences. Each copy has one of
+// its letters drawn again from `letters`.
+pub fn plant(
+  edit rng: Rng,
+  edit sequences: [Text],
+  word: Str,
+  from: Size,
+  to: Size,
+  letters: Str = "ACGT",
+) -> List<Site> {
+  var sites = List<Site>()
+  for sequence in 0..sequences.size {
+    start = rng.between(from, to - word.size)
+    var bytes = copy sequences[sequence].bytes
+    bytes[start..start + word.size].copy_from(word.bytes)
+    bytes[start + rng.below(word.size)] = letters[rng.below(letters.size)]
+    sequences[sequence] = bytes.utf8_lossy()
+    sites.push(Site { sequence, start, end: start + word.size })
+  }
+
+  sites
+}
