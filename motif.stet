@@ -1,4 +1,5 @@
-// Finds an unknown short pattern that recurs imperfectly across many sequences, by Gibbs sampling.
+// Finds an unknown short pattern that recurs imperfectly across many sequences, by Gibbs sampling,
+// and checks it against shuffled data.
 
 pub module
 
@@ -8,6 +9,7 @@ import ./src/background
 import ./src/dataset { encode }
 import ./src/options
 import ./src/search { search }
+import ./src/significance { judge, shuffled_scores }
 import ./src/sites { count_column, mask }
 
 // What to look for, and how hard. Only `width` has no default.
@@ -22,6 +24,9 @@ pub type Background = background.Background
 
 // One copy of a motif, which is `sequences[site.sequence][site.start..site.end]`.
 pub type Site = sites.Site
+
+// Either `:convincing` or `:unconvincing`.
+pub type Verdict = significance.Verdict
 
 // Use one of the three below, or make your own with `Alphabet.new(symbols, unknown)`.
 pub type Alphabet = alphabet.Alphabet
@@ -42,6 +47,10 @@ pub type Motif {
   pub readonly sites: List<Site>,
   // How much likelier these sites are than no sites at all, in bits. It can be negative.
   pub readonly score: F64,
+  // The best score that the same search found in each shuffle of the same masked sequences.
+  pub readonly shuffled_scores: List<F64>,
+  // A motif convinces if it beat every one of those.
+  pub readonly verdict: Verdict,
 }
 
 Motif is Equal
@@ -53,11 +62,14 @@ pub fn discover(sequences: [Text], options: Options) -> List<Motif> fails BadLet
   var found = List<Motif>(), rng = random.new(options.seed)
   for _ in 0..options.motifs {
     find = search(remaining, options, rng.next()) else break
+    trials = shuffled_scores(remaining, options, rng.next())
     found.push(Motif {
       symbols: options.alphabet.symbols,
       counts: List.filled_by(options.width, column => count_column(remaining, find.sites, column)),
       sites: find.sites,
       score: find.score,
+      verdict: judge(find.score, trials),
+      shuffled_scores: trials,
     })
 
     mask(edit remaining, find.sites)
@@ -75,4 +87,11 @@ pub fn Motif.consensus(self) -> Text {
   }
 
   text
+}
+
+// Estimates the chance that data with no motif would score this well. The real data counts as one
+// more trial, so this is never below 1 / (trials + 1).
+pub fn Motif.p_value(self) -> F64 {
+  as_good = @shuffled_scores.count(score => score >= @score)
+  F64(as_good + 1) / F64(@shuffled_scores.size + 1)
 }

@@ -2,7 +2,7 @@ import motif { Alphabet, BadLetter, Options, Site, discover }
 import random
 import ./planted { noise, plant }
 
-fn quick(width: Int) -> Options { Options { width, restarts: 3, sweeps: 30 } }
+fn quick(width: Int) -> Options { Options { width, trials: 1, restarts: 3, sweeps: 30 } }
 
 // Noise sometimes spells most of a motif by chance, and no search can tell that from a planted
 // copy.

@@ -12,8 +12,15 @@ test "the rules hold for any sequences" (
   seed: Int,
 ) {
   sequences = letters.map(sequence => sequence.map(letter => letter.name).join(""))
-  found =
-    discover(sequences, Options { width, background, seed, motifs: 4, restarts: 2, sweeps: 2 })
+  found = discover(sequences, Options {
+    width,
+    background,
+    seed,
+    motifs: 4,
+    trials: 2,
+    restarts: 2,
+    sweeps: 2,
+  })
 
   // Each site is crossed out here, so one that overlaps it would hold an n.
   var unused = sequences.map(sequence => copy sequence.bytes)
@@ -25,6 +32,9 @@ test "the rules hold for any sequences" (
       expect not unused[site.sequence][site.start..site.end].has('n')
       unused[site.sequence][site.start..site.end].fill('n')
     }
+
+    expect one.shuffled_scores.size == 2
+    expect (one.verdict is :unconvincing) == one.shuffled_scores.any(score => score >= one.score)
 
     expect one.counts.size == width
     for column, counts in one.counts {

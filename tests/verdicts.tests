@@ -1,0 +1,53 @@
+import motif { Background, Options, discover }
+import random
+import ./planted { noise, plant }
+
+test "a planted motif convinces, and what's left once it's masked doesn't" {
+  var rng = random.new(1)
+  var sequences = noise(edit rng, 15, 50)
+  _ = plant(edit rng, edit sequences, "TGACGTCATC", 0, 50)
+  found = discover(sequences, Options { width: 10, motifs: 2, restarts: 2, sweeps: 20 })
+  expect found.map(one => one.verdict) == [:convincing, :unconvincing]
+  expect found[0].p_value() == 1.0 / 20.0 and found[1].p_value() > 1.0 / 20.0
+
+  // Each trial is a different shuffle.
+  expect found.all(one => Set.of(one.shuffled_scores.map(score => score.bits())).size == 19)
+}
+
+test "a pattern that no shuffle can destroy ties with every trial, and doesn't convince" {
+  (text, background) = each(("AAAAAAAA", Background.letters), ("ACACACAC", Background.pairs))
+  found = discover([text, text, text], Options { width: 8, background, sweeps: 5 })
+  expect found[0].shuffled_scores == List.filled(19, found[0].score)
+  expect found[0].verdict == :unconvincing and found[0].p_value() == 1.0
+}
+
+test "noise is equally likely to take each rank among its shuffles" {
+  set_time_limit(120s)
+  background = each(Background.all)
+  var rng = random.new(1), times_ranked = [0; 4]
+  for seed in 0..200 {
+    options = Options { width: 5, background, seed, trials: 3, restarts: 2, sweeps: 3 }
+    one = discover(noise(edit rng, 6, 25), options)[0]
+    rank = one.shuffled_scores.count(score => score >= one.score)
+    expect (one.verdict is :convincing) == (rank == 0) and one.p_value() == F64(rank + 1) / 4.0
+    times_ranked[rank] += 1
+  }
+
+  expect times_ranked.all(times => 32 <= times <= 68)  // This is three standard deviations.
+}
+
+test "runs of one letter pass for a motif against single letters, but not against pairs" {
+  var rng = random.new(1)
+  sequences = noise(edit rng, 20, 50).map(text => {
+    var bytes = copy text.bytes
+    for at in 1..bytes.size {
+      if rng.chance(0.6) { bytes[at] = bytes[at - 1] }
+    }
+
+    bytes.utf8_lossy()
+  })
+
+  options = Options { width: 8, restarts: 2, sweeps: 10 }
+  expect discover(sequences, Options { ..options, background: :letters })[0].verdict == :convincing
+  expect discover(sequences, Options { ..options, background: :pairs })[0].verdict == :unconvincing
+}
