@@ -2,10 +2,89 @@
 
 import random { Rng }
 import ./alignment { Alignment }
-import ./space { Space }
+import ./space { Space, Track }
 
 pub fn at_random(space: Space, edit rng: Rng) -> Alignment {
   var guess = Alignment(space)
   for index, track in space.tracks { guess.set(space, index, rng.below(track.starts.size)) }
   guess
+}
+
+// Puts each site in the window whose middle is most like `word`.
+pub fn around(space: Space, word: [u8]) -> Alignment {
+  var guess = Alignment(space)
+  for index, track in space.tracks {
+    closest = track.starts.find_max_by(start => {
+      count_matches(word, middle(space, track, start, word.size))
+    })
+
+    guess.set(space, index, closest else panic("a track has at least one window"))
+  }
+
+  guess
+}
+
+fn middle(space: Space, track: Track, start: Size, size: Size) -> [u8] {
+  first = start + (space.width - size) / 2
+  track.codes[first..first + size]
+}
+
+fn count_matches(a: [u8], b: [u8]) -> Int {
+  var matches = 0
+  for at, symbol in a { matches += Int(symbol == b[at]) }
+  matches
+}
+
+// Returns up to `count` words that recur more than the background expects, most surprising first.
+// When sites are a tiny share of the windows, a random guess seldom leads to them, but a guess
+// around one of these does.
+pub fn enriched_words(space: Space, count: Int) -> List<List<u8>> {
+  window_count = space.tracks.sum(track => track.starts.size)
+
+  // Words are just long enough that most don't recur by chance. Each is held as a number.
+  base = max(2, space.pseudocounts.size)
+  var size = 1
+  while size < space.width and base.pow(size) < window_count { size += 1 }
+
+  var numbers = List<Int>()
+  for track in space.tracks {
+    for start in track.starts {
+      numbers.push(to_number(middle(space, track, start, size), base))
+    }
+  }
+
+  numbers.sort_by_int(number => number)
+  var enriched = List<Candidate>()
+  for copies in numbers.chunks_by(number => number) {
+    if copies.size < 2 { continue }
+    seen = F64(copies.size)
+    chance = space.model.log_probability(to_word(copies[0], base, size)).exp()
+    expected = F64(window_count) * chance
+    if seen > expected {
+      // This is the log likelihood ratio of a Poisson count.
+      surprise = seen * (seen / expected).ln() - (seen - expected)
+      enriched.push(Candidate { number: copies[0], surprise })
+    }
+  }
+
+  enriched.sort_by(candidate => -candidate.surprise)
+  enriched[..min(count, enriched.size)].map(candidate => to_word(candidate.number, base, size))
+}
+
+data Candidate { number: Int, surprise: F64 }
+
+fn to_number(word: [u8], base: Int) -> Int {
+  var number = 0
+  for symbol in word { number = number * base + symbol }
+  number
+}
+
+fn to_word(number: Int, base: Int, size: Size) -> List<u8> {
+  var word = List.filled(size, u8(0)), rest = number
+  for at in reverse 0..size {
+    word[at] = u8(rest % base)
+    rest /= base
+  }
+
+  word
 }

@@ -24,9 +24,16 @@ pub fn search(dataset: Dataset, options: Options, seed: u64) -> Find? {
 }
 
 fn best_alignment(space: Space, options: Options, seed: u64) -> Alignment {
+  // The other guesses are random, since a faint motif may not repeat any word exactly.
+  words = guess.enriched_words(space, options.restarts.ceil_div(2))
   results = parallel.filled_by(options.restarts, restart => {
     var rng = random.stream(seed, restart)
-    sample(space, guess.at_random(space, edit rng), options.sweeps, edit rng)
+    start = match words.get(restart) {
+      some(word) => guess.around(space, word)
+      none => guess.at_random(space, edit rng)
+    }
+
+    sample(space, start, options.sweeps, edit rng)
   })
 
   results.max_by(alignment => alignment.score(space)) else panic("there's at least one restart")

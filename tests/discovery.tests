@@ -94,3 +94,10 @@ test "the seed alone decides what chance picks" {
   expect discover(sequences, options) == discover(sequences, options)
   expect discover(sequences, options) != discover(sequences, Options { ..options, seed: 1 })
 }
+
+test "a motif is found quickly even if its sites are a tiny share of the windows" {
+  var rng = random.new(each(1..4))
+  var sequences = noise(edit rng, 10, 3000)
+  planted = plant(edit rng, edit sequences, "TGACGTCATCGAGCTT", 0, 3000)
+  expect discover(sequences, Options { ..quick(16), sweeps: 2 })[0].sites == planted
+}

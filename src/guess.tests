@@ -1,0 +1,14 @@
+import ./alphabet { dna }
+import ./dataset { encode }
+
+test "a guess is made around the word that's most surprising, which needn't be the commonest" {
+  texts: List<Text> = ["AAAAAACGTAAAAA", "ACGTAAAAAAAAAA", "AAAAAAAAACGTAA", "AAAACGAAAAAAAA"]
+  space = Space(encode(texts, dna), 5, :letters)
+  words = enriched_words(space, 1)
+  expect words == [[1, 2, 3]]
+  expect around(space, words[0]).windows == [5, 0, 8, 3]
+}
+
+test "no word is offered if none recurs" {
+  expect enriched_words(Space(encode(["AC", "GT"], dna), 2, :letters), 3).is_empty()
+}
