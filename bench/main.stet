@@ -1,0 +1,39 @@
+// Times one motif with the default options, on random DNA in which half of the sequences have an
+// imperfect copy of a word. Its arguments are the number of sequences and their length.
+
+import motif
+import random { Rng }
+
+const word = "TGACGTCATCGA"
+
+fn make_sequence(length: Size, has_site: Bool, edit rng: Rng) -> Text {
+  var letters = List.filled_by(length, _ => "ACGT"[rng.below(4)])
+  if has_site {
+    start = rng.between(0, length - word.size)
+    for column, letter in word.bytes {
+      if rng.chance(0.9) { letters[start + column] = letter }
+    }
+  }
+
+  letters.utf8_lossy()
+}
+
+fn main() -> u8 {
+  [some(count), some(length)] = Env.args().map(arg => Size.of(try arg.to_int())) else return usage()
+  if length < word.size { return usage() }
+
+  var rng = random.new(1)
+  sequences = List.filled_by(count, index => make_sequence(length, index % 2 == 0, edit rng))
+  began = Clock.monotonic()
+  for found in motif.discover(sequences, motif.Options { width: word.size }) {
+    Console.print("{found.consensus()} has {found.sites.size} sites, and is {found.verdict}")
+  }
+
+  Console.print("{count} sequences of {length} letters took {Clock.monotonic() - began}")
+  0
+}
+
+fn usage() -> u8 {
+  Log.line("give the number of sequences, and a length of at least {word.size}")
+  2
+}
