@@ -3,14 +3,16 @@
 
 pub module
 
-import random
+import random { Rng }
 import ./src/alphabet
 import ./src/background
-import ./src/dataset { encode }
+import ./src/dataset { Dataset, encode, stands_for }
 import ./src/options
-import ./src/search { search }
+import ./src/search { are_sites_in, search }
 import ./src/significance { judge, shuffled_scores }
-import ./src/sites { count_column, mask }
+import ./src/sites {
+  are_masked, count_column, is_column_count, is_open_site, mask, one_per_sequence,
+}
 
 // What to look for, and how hard. Only `width` has no default.
 pub type Options = options.Options
@@ -52,30 +54,53 @@ pub type Motif {
   // A motif convinces if it beat every one of those.
   pub readonly verdict: Verdict,
 }
+  claim every column in @counts { column.sum() == @sites.size }
+  claim (@verdict is :convincing) == every trial in @shuffled_scores { @score > trial }
 
 Motif is Equal
 
 // Finds up to `options.motifs` motifs, masking each one's sites before it looks for the next. It
 // stops early only when fewer than two sequences have room for a site.
 pub fn discover(sequences: [Text], options: Options) -> List<Motif> fails BadLetter {
+  claim if succeeds { result.size <= options.motifs and never_overlap(result) }
+  claim if succeeds {
+    every motif in result { is_faithful(motif, sequences, options) }
+  }
+
   var remaining = encode(sequences, options.alphabet)
   var found = List<Motif>(), rng = random.new(options.seed)
-  for _ in 0..options.motifs {
-    find = search(remaining, options, rng.next()) else break
-    trials = shuffled_scores(remaining, options, rng.next())
-    found.push(Motif {
-      symbols: options.alphabet.symbols,
-      counts: List.filled_by(options.width, column => count_column(remaining, find.sites, column)),
-      sites: find.sites,
-      score: find.score,
-      verdict: judge(find.score, trials),
-      shuffled_scores: trials,
-    })
+  for round in 0..options.motifs {
+    invariant stands_for(remaining, sequences, options.alphabet)
+    invariant found.size == round and never_overlap(found)
+    invariant every earlier in found { are_masked(remaining, earlier.sites) }
+    invariant every earlier in found { is_faithful(earlier, sequences, options) }
 
-    mask(edit remaining, find.sites)
+    motif = next_motif(remaining, options, edit rng) else break
+    proof counts_carry_over(motif, remaining, sequences, options)
+    prove every earlier in found { are_apart(earlier.sites, motif.sites) } by {
+      open_sites_miss_masked(remaining, earlier.sites, motif.sites)
+    }
+
+    mask(edit remaining, motif.sites)
+    found.push(motif)
   }
 
   found
+}
+
+fn next_motif(remaining: Dataset, options: Options, edit rng: Rng) -> Motif? {
+  claim if result is some(motif) { is_found_in(motif, remaining, options) }
+
+  find = try search(remaining, options, rng.next())
+  trials = shuffled_scores(remaining, options, rng.next())
+  Motif {
+    symbols: options.alphabet.symbols,
+    counts: List.filled_by(options.width, column => count_column(remaining, find.sites, column)),
+    sites: find.sites,
+    score: find.score,
+    verdict: judge(find.score, trials),
+    shuffled_scores: trials,
+  }
 }
 
 // The commonest symbol of each column. A tie goes to the symbol that's first in the alphabet.
@@ -94,4 +119,76 @@ pub fn Motif.consensus(self) -> Text {
 pub fn Motif.p_value(self) -> F64 {
   as_good = @shuffled_scores.count(score => score >= @score)
   F64(as_good + 1) / F64(@shuffled_scores.size + 1)
+}
+
+// The claims above are written in terms of these definitions.
+
+spec fn is_faithful(motif: Motif, sequences: [Text], options: Options) -> Bool {
+  lie_inside(motif.sites, sequences, options.width)
+    and motif.symbols == options.alphabet.symbols
+    and are_counts_of(motif.counts, motif.sites, sequences, options)
+    and motif.shuffled_scores.size == options.trials
+}
+
+spec fn lie_inside(reported: [Site], sequences: [Text], width: Int) -> Bool {
+  one_per_sequence(reported) and every site in reported {
+    site.sequence < sequences.size
+      and site.end == site.start + width
+      and site.end <= sequences[site.sequence].size
+  }
+}
+
+spec fn are_counts_of(
+  counts: [List<Int>],
+  reported: [Site],
+  sequences: [Text],
+  options: Options,
+) -> Bool {
+  counts.size == options.width and every column, column_counts in counts {
+    column_counts.size == options.alphabet.symbols.size and every symbol, count in column_counts {
+      count
+        == reported.count(site => symbol_at(sequences, options.alphabet, site, column) == symbol)
+    }
+  }
+}
+
+spec fn symbol_at(sequences: [Text], letters: Alphabet, site: Site, column: Int) -> Int? {
+  letters.index_of(try (try sequences.get(site.sequence)).get(site.start + column))
+}
+
+spec fn never_overlap(motifs: [Motif]) -> Bool {
+  every later in 0..motifs.size {
+    every earlier in 0..later { are_apart(motifs[earlier].sites, motifs[later].sites) }
+  }
+}
+
+spec fn are_apart(these: [Site], those: [Site]) -> Bool {
+  every a in these {
+    every b in those {
+      a.sequence != b.sequence or min(a.end, b.end) <= max(a.start, b.start)
+    }
+  }
+}
+
+// This is like `is_faithful`, but about the masked codes and not the caller's letters.
+spec fn is_found_in(motif: Motif, remaining: Dataset, options: Options) -> Bool {
+  are_sites_in(remaining, options.width, motif.sites)
+    and motif.symbols == options.alphabet.symbols
+    and motif.shuffled_scores.size == options.trials
+    and motif.counts.size == options.width
+    and every column, counts in motif.counts {
+      is_column_count(counts, remaining, motif.sites, column)
+    }
+}
+
+// A site covers nothing hidden, so its codes are those of the caller's letters.
+proof fn counts_carry_over(motif: Motif, remaining: Dataset, sequences: [Text], options: Options) {
+  require is_found_in(motif, remaining, options), stands_for(remaining, sequences, options.alphabet)
+  claim is_faithful(motif, sequences, options)
+}
+
+// If two sites overlapped, the later of their starts would be both hidden and open.
+proof fn open_sites_miss_masked(remaining: Dataset, masked: [Site], open: [Site]) {
+  require are_masked(remaining, masked), every site in open { is_open_site(remaining, site) }
+  claim are_apart(masked, open)
 }

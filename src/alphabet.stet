@@ -46,7 +46,13 @@ pub fn Alphabet.new(symbols: Str, unknown: Str = "") -> Alphabet fails BadAlphab
 }
 
 // Returns the position of a letter among the symbols, which is also where a column counts it.
-pub fn Alphabet.index_of(self, letter: u8) -> Int? { @symbols.bytes.find(@normalized(letter)) }
+pub fn Alphabet.index_of(self, letter: u8) -> Int? {
+  claim if result is some(index) {
+    @symbols[index] == if @ignores_case { letter.upper_ascii() } else { letter }
+  }
+
+  @symbols.bytes.find(@normalized(letter))
+}
 
 // Returns none for a letter that's neither a symbol nor one of the unknown letters.
 pub fn code_of(alphabet: Alphabet, letter: u8) -> u8? {

@@ -16,10 +16,17 @@ BadLetter is Shown {
 // A stray letter is refused and not hidden, since it usually means the wrong alphabet, or a header
 // or a line break that would throw every later position off.
 pub fn encode(texts: [Text], alphabet: Alphabet) -> Dataset fails BadLetter {
+  claim if succeeds { stands_for(result, texts, alphabet) }
+
   var sequences = List<List<u8>>()
   for sequence, text in texts {
+    invariant sequences.size == sequence
+    invariant every done, encoded in sequences { spells(encoded, texts[done].bytes, alphabet) }
+
     var codes = List<u8>()
     for position, letter in text.bytes {
+      invariant spells(codes, text.bytes[..position], alphabet)
+
       codes.push(code_of(alphabet, letter) else fail BadLetter { sequence, position })
     }
 
@@ -27,6 +34,21 @@ pub fn encode(texts: [Text], alphabet: Alphabet) -> Dataset fails BadLetter {
   }
 
   Dataset { symbol_count: alphabet.symbols.size, sequences }
+}
+
+// Whether the dataset is these texts, apart from the positions that are hidden.
+pub spec fn stands_for(dataset: Dataset, texts: [Text], alphabet: Alphabet) -> Bool {
+  dataset.symbol_count == alphabet.symbols.size
+    and dataset.sequences.size == texts.size
+    and every sequence, codes in dataset.sequences {
+      spells(codes, texts[sequence].bytes, alphabet)
+    }
+}
+
+spec fn spells(codes: [u8], letters: [u8], alphabet: Alphabet) -> Bool {
+  codes.size == letters.size and every at, code in codes {
+    code == hidden or alphabet.index_of(letters[at]) == Int(code)
+  }
 }
 
 // The positions from `start` up to `end`, none of which is hidden.

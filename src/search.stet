@@ -7,8 +7,8 @@ import ./dataset { Dataset }
 import ./guess
 import ./options { Options }
 import ./sampler { min_sites, sample }
-import ./sites { Site }
-import ./space { Space }
+import ./sites { Site, is_open_site, one_per_sequence }
+import ./space { Space, are_tracks_of }
 
 // The score is in bits.
 pub data Find { sites: List<Site>, score: F64 }
@@ -16,11 +16,13 @@ pub data Find { sites: List<Site>, score: F64 }
 // Runs the sampler from several guesses, and keeps the best result. Returns none if fewer than two
 // sequences have room for a site.
 pub fn search(dataset: Dataset, options: Options, seed: u64) -> Find? {
+  claim if result is some(find) { are_sites_in(dataset, options.width, find.sites) }
+
   space = Space(dataset, options.width, options.background)
   if space.tracks.size < min_sites { return none }
 
   best = best_alignment(space, options, seed)
-  Find { sites: sites_of(space, best.windows), score: best.score(space) / F64(2).ln() }
+  Find { sites: sites_of(dataset, space, best.windows), score: best.score(space) / F64(2).ln() }
 }
 
 fn best_alignment(space: Space, options: Options, seed: u64) -> Alignment {
@@ -39,9 +41,24 @@ fn best_alignment(space: Space, options: Options, seed: u64) -> Alignment {
   results.max_by(alignment => alignment.score(space)) else panic("there's at least one restart")
 }
 
-fn sites_of(space: Space, windows: [Size?]) -> List<Site> {
+pub spec fn are_sites_in(dataset: Dataset, width: Int, sites: [Site]) -> Bool {
+  one_per_sequence(sites) and every site in sites {
+    is_open_site(dataset, site) and site.end == site.start + width
+  }
+}
+
+// The dataset is only here for the claim.
+fn sites_of(dataset: Dataset, space: Space, windows: [Size?]) -> List<Site> {
+  proved require are_tracks_of(dataset, space.width, space.tracks)
+  claim are_sites_in(dataset, space.width, result)
+
   var sites = List<Site>()
   for index, track in space.tracks {
+    invariant are_sites_in(dataset, space.width, sites)
+    invariant every site in sites {
+      index > 0 and site.sequence <= space.tracks[index - 1].sequence
+    }
+
     window = windows[index] else continue
     start = track.starts[window]
     sites.push(Site { sequence: track.sequence, start, end: start + space.width })

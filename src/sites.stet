@@ -18,8 +18,11 @@ pub spec fn is_open_site(dataset: Dataset, site: Site) -> Bool {
     and is_open(dataset.sequences[site.sequence], site.start, site.end)
 }
 
-pub spec fn Site.covers(self, sequence: Int, at: Int) -> Bool {
-  @sequence == sequence and @start <= at < @end
+// Whether the sites are in the order of their sequences, with at most one in each.
+pub spec fn one_per_sequence(sites: [Site]) -> Bool {
+  every later in 0..sites.size {
+    every earlier in 0..later { sites[earlier].sequence < sites[later].sequence }
+  }
 }
 
 // Returns each position where a site could start, in order.
@@ -40,17 +43,11 @@ pub fn open_starts(codes: [u8], width: Width) -> List<Size> {
 
 // Returns how many of the sites have each symbol in one of their columns.
 pub fn count_column(dataset: Dataset, sites: [Site], column: Int) -> List<Int> {
-  claim result.size == dataset.symbol_count and result.sum() == sites.size
-  claim every symbol, count in result {
-    count == sites.count(site => has_symbol(dataset, site, column, symbol))
-  }
+  claim result.sum() == sites.size and is_column_count(result, dataset, sites, column)
 
   var counts = List.filled(dataset.symbol_count, 0)
   for done, site in sites {
-    invariant counts.size == dataset.symbol_count and counts.sum() == done
-    invariant every symbol, count in counts {
-      count == sites[..done].count(counted => has_symbol(dataset, counted, column, symbol))
-    }
+    invariant counts.sum() == done and is_column_count(counts, dataset, sites[..done], column)
 
     counts[dataset.sequences[site.sequence][site.start + column]] += 1
   }
@@ -58,7 +55,13 @@ pub fn count_column(dataset: Dataset, sites: [Site], column: Int) -> List<Int> {
   counts
 }
 
-pub spec fn has_symbol(dataset: Dataset, site: Site, column: Int, symbol: Int) -> Bool {
+pub spec fn is_column_count(counts: [Int], dataset: Dataset, sites: [Site], column: Int) -> Bool {
+  counts.size == dataset.symbol_count and every symbol, count in counts {
+    count == sites.count(site => has_symbol(dataset, site, column, symbol))
+  }
+}
+
+spec fn has_symbol(dataset: Dataset, site: Site, column: Int, symbol: Int) -> Bool {
   dataset.sequences.get(site.sequence) is some(codes)
     and codes.get(site.start + column) is some(code)
     and code == symbol
@@ -66,7 +69,31 @@ pub spec fn has_symbol(dataset: Dataset, site: Site, column: Int, symbol: Int) -
 
 // Hides the sites' positions, and no others.
 pub fn mask(edit dataset: Dataset, sites: [Site]) {
-  for site in sites {
+  claim only_hides(old dataset, dataset)
+  claim are_masked(dataset, sites)
+
+  for done, site in sites {
+    invariant only_hides(old dataset, dataset)
+    invariant are_masked(dataset, sites[..done])
+
     dataset.sequences[site.sequence][site.start..site.end].fill(hidden)
   }
+}
+
+pub spec fn are_masked(dataset: Dataset, sites: [Site]) -> Bool {
+  every site in sites {
+    dataset.sequences.get(site.sequence) is some(codes)
+      and site.end <= codes.size
+      and every at in site.start..site.end { codes[at] == hidden }
+  }
+}
+
+// Whether the only change is that some more positions are hidden.
+pub spec fn only_hides(before: Dataset, after: Dataset) -> Bool {
+  after.symbol_count == before.symbol_count
+    and after.sequences.size == before.sequences.size
+    and every sequence, codes in after.sequences {
+      codes.size == before.sequences[sequence].size
+        and every at, code in codes { code == hidden or code == before.sequences[sequence][at] }
+    }
 }

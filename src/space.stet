@@ -2,7 +2,7 @@
 
 import ./background { Background, Model, fit }
 import ./dataset { Dataset, Stretch, stretches }
-import ./sites { Width, open_starts }
+import ./sites { Width, is_open, open_starts }
 
 // A sequence that has room for a site. Its windows are numbered by their positions in `starts`.
 pub data Track {
@@ -26,9 +26,14 @@ pub data Space {
 }
 
 pub fn Space.new(dataset: Dataset, width: Width, background: Background) -> Space {
+  claim result.width == width and are_tracks_of(dataset, width, result.tracks)
+
   model = fit(dataset, background)
   var tracks = List<Track>()
   for sequence, codes in dataset.sequences {
+    invariant are_tracks_of(dataset, width, tracks)
+    invariant every earlier in tracks { earlier.sequence < sequence }
+
     track = Track(sequence, codes, width, model)
     if not track.starts.is_empty() { tracks.push(track) }
   }
@@ -43,7 +48,21 @@ pub fn Space.new(dataset: Dataset, width: Width, background: Background) -> Spac
   Space { width, tracks, model, pseudocounts, count_logs }
 }
 
+// Whether the tracks are different sequences of the dataset, in order, and their windows are open.
+pub spec fn are_tracks_of(dataset: Dataset, width: Int, tracks: [Track]) -> Bool {
+  every index, track in tracks {
+    track.sequence < dataset.sequences.size
+      and (every earlier in 0..index { tracks[earlier].sequence < track.sequence })
+      and every start in track.starts {
+        is_open(dataset.sequences[track.sequence], start, start + width)
+      }
+  }
+}
+
 fn Track.new(sequence: Size, codes: [u8], width: Width, model: Model) -> Track {
+  claim result.sequence == sequence
+  claim every start in result.starts { is_open(codes, start, start + width) }
+
   starts = open_starts(codes, width)
   Track {
     sequence,
