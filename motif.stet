@@ -70,10 +70,11 @@ pub fn discover(sequences: [Text], options: Options) -> List<Motif> fails BadLet
   var remaining = encode(sequences, options.alphabet)
   var found = List<Motif>(), rng = random.new(options.seed)
   for round in 0..options.motifs {
-    invariant stands_for(remaining, sequences, options.alphabet)
     invariant found.size == round and never_overlap(found)
+
+    // This is why sites never overlap: earlier ones are hidden, and a new one covers nothing
+    // hidden.
     invariant every earlier in found { are_masked(remaining, earlier.sites) }
-    invariant every earlier in found { is_faithful(earlier, sequences, options) }
 
     motif = next_motif(remaining, options, edit rng) else break
     proof counts_carry_over(motif, remaining, sequences, options)

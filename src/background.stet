@@ -52,7 +52,7 @@ fn logs(probabilities: [F64]) -> List<F64> { probabilities.map(probability => pr
 
 // The natural log of the chance that the background spells this word.
 pub fn Model.log_probability(self, word: [u8]) -> F64 {
-  require word.size >= 1
+  require word.size >= 1, every code in word { code < @frequencies.size }
 
   var total = @log_first[word[0]]
   for at in 1..word.size { total += @log_next[word[at - 1]][word[at]] }

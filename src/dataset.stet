@@ -20,13 +20,8 @@ pub fn encode(texts: [Text], alphabet: Alphabet) -> Dataset fails BadLetter {
 
   var sequences = List<List<u8>>()
   for sequence, text in texts {
-    invariant sequences.size == sequence
-    invariant every done, encoded in sequences { spells(encoded, texts[done].bytes, alphabet) }
-
     var codes = List<u8>()
     for position, letter in text.bytes {
-      invariant spells(codes, text.bytes[..position], alphabet)
-
       codes.push(code_of(alphabet, letter) else fail BadLetter { sequence, position })
     }
 

@@ -12,6 +12,8 @@ pub fn at_random(space: Space, edit rng: Rng) -> Alignment {
 
 // Puts each site in the window whose middle is most like `word`.
 pub fn around(space: Space, word: [u8]) -> Alignment {
+  require word.size <= space.width
+
   var guess = Alignment(space)
   for index, track in space.tracks {
     closest = track.starts.find_max_by(start => {

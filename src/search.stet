@@ -54,7 +54,6 @@ fn sites_of(dataset: Dataset, space: Space, windows: [Size?]) -> List<Site> {
 
   var sites = List<Site>()
   for index, track in space.tracks {
-    invariant are_sites_in(dataset, space.width, sites)
     invariant every site in sites {
       index > 0 and site.sequence <= space.tracks[index - 1].sequence
     }

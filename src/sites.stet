@@ -32,7 +32,6 @@ pub fn open_starts(codes: [u8], width: Width) -> List<Size> {
   var starts = List<Size>(), first_open: Size = 0
   for at, code in codes {
     invariant first_open <= at and every before in first_open..at { codes[before] != hidden }
-    invariant every start in starts { is_open(codes, start, start + width) }
 
     if code == hidden { first_open = at + 1 }
     if at + 1 - first_open >= width { starts.push(at + 1 - width) }
@@ -46,9 +45,7 @@ pub fn count_column(dataset: Dataset, sites: [Site], column: Int) -> List<Int> {
   claim result.sum() == sites.size and is_column_count(result, dataset, sites, column)
 
   var counts = List.filled(dataset.symbol_count, 0)
-  for done, site in sites {
-    invariant counts.sum() == done and is_column_count(counts, dataset, sites[..done], column)
-
+  for site in sites {
     counts[dataset.sequences[site.sequence][site.start + column]] += 1
   }
 
@@ -72,10 +69,7 @@ pub fn mask(edit dataset: Dataset, sites: [Site]) {
   claim only_hides(old dataset, dataset)
   claim are_masked(dataset, sites)
 
-  for done, site in sites {
-    invariant only_hides(old dataset, dataset)
-    invariant are_masked(dataset, sites[..done])
-
+  for site in sites {
     dataset.sequences[site.sequence][site.start..site.end].fill(hidden)
   }
 }

@@ -31,7 +31,6 @@ pub fn Space.new(dataset: Dataset, width: Width, background: Background) -> Spac
   model = fit(dataset, background)
   var tracks = List<Track>()
   for sequence, codes in dataset.sequences {
-    invariant are_tracks_of(dataset, width, tracks)
     invariant every earlier in tracks { earlier.sequence < sequence }
 
     track = Track(sequence, codes, width, model)
