@@ -2,7 +2,7 @@
 
 import random { Rng }
 import ./alignment { Alignment }
-import ./scan { draw }
+import ./scan { draw, find_largest }
 import ./space { Space }
 
 // One site isn't a shared pattern.
@@ -10,6 +10,10 @@ pub const min_sites = 2
 
 // How often the sampler stops to see which peak it's near.
 const sweeps_per_climb = 10
+
+// In a large set of noise, a climb can creep upward for hundreds of steps. So each gets only this
+// many, and just the best one is taken on to its peak.
+const steps_per_climb = 5
 
 // A climb ignores a gain below this, which may only be rounding.
 const least_gain = 1e-6
@@ -22,11 +26,12 @@ pub fn sample(space: Space, take guess: Alignment, sweeps: Int, edit rng: Rng) -
     for track in 0..space.tracks.size { redraw(space, edit current, track, edit gains, edit rng) }
 
     if sweep % sweeps_per_climb == 0 or sweep == sweeps {
-      peak = climb(space, current, edit gains)
-      if peak.score(space) > best.score(space) { best = peak }
+      climbed = climb(space, current, edit gains)
+      if climbed.score(space) > best.score(space) { best = climbed }
     }
   }
 
+  while improve(space, edit best, edit gains) {}
   best
 }
 
@@ -64,24 +69,27 @@ fn choose_site(
   if choice < window_count { alignment.set(space, track, choice) }
 }
 
-// Makes the best move for each track, and for all of them together, until none helps. A sample
-// always has some poor sites, which this drops or moves.
+// A sample always has some poor sites, which this drops or moves.
 fn climb(space: Space, take start: Alignment, edit gains: List<F32>) -> Alignment {
   var alignment = start
-  loop {
-    before = alignment.score(space)
-    for track in 0..space.tracks.size {
-      choose_site(space, edit alignment, track, edit gains, (edit choices) => find_largest(choices))
-    }
-
-    alignment = best_shift(space, alignment)
-    if not (alignment.score(space) > before + least_gain) { return alignment }
+  for _ in 0..steps_per_climb {
+    if not improve(space, edit alignment, edit gains) { break }
   }
+
+  alignment
 }
 
-fn find_largest(gains: [F32]) -> Size {
-  largest = gains.max() else panic("a track has at least one window")
-  gains.find(largest) else panic("no gain is NaN")
+// Makes the best move for each track, or if that's no help, for all of them together. Returns
+// whether the score rose.
+fn improve(space: Space, edit alignment: Alignment, edit gains: List<F32>) -> Bool {
+  to_beat = alignment.score(space) + least_gain
+  for track in 0..space.tracks.size {
+    choose_site(space, edit alignment, track, edit gains, (edit choices) => find_largest(choices))
+  }
+
+  if alignment.score(space) > to_beat { return true }
+  alignment = best_shift(space, alignment)
+  alignment.score(space) > to_beat
 }
 
 // The sites can settle on a motif's edge, all off by the same amount, and no move of a single site

@@ -1,5 +1,5 @@
-// The two loops in which the sampler spends its time: scoring every window of a sequence, and
-// drawing one of them. They use F32s, of which a vector holds twice as many.
+// The loops in which the sampler spends its time: scoring every window of a sequence, and
+// picking one of them. They use F32s, of which a vector holds twice as many.
 
 import math
 import random { Rng }
@@ -57,4 +57,20 @@ pub simd fn draw(edit weights: [F32], edit rng: Rng) -> Size {
   var block = [0.0; block_size]
   for i, weight in weights[chosen..].first_items(block_size) { block[i] = weight }
   chosen + (rng.weighted(block) else panic("the chosen block has some weight"))
+}
+
+// Returns the position of the largest value, or of the first if several tie.
+pub simd fn find_largest(values: [F32]) -> Size {
+  require values.size >= 1
+
+  largest = values.max() else panic("there's at least one value")
+  var first: Size = 0
+  while first + block_size <= values.size {
+    var matches: u32 = 0
+    for i in 0..block_size { matches |= u32(values[first + i] == largest) }
+    if matches != 0 { break }
+    first += block_size
+  }
+
+  first + (values[first..].find(largest) else panic("no value is NaN"))
 }

@@ -31,3 +31,9 @@ test "positions are drawn in proportion to their weights, however large or small
     expect (F64(seen.get(at) else 0) / 4000.0 - share).abs() < 0.03
   }
 }
+
+test "the first of the largest values is found, in any block" {
+  first = each(0..70)
+  values = List.filled_by(70, at => F32(if at == first or at == 69 { -1 } else { -2 }))
+  expect find_largest(values) == first
+}
