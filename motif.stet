@@ -62,6 +62,10 @@ Motif is Equal
 // Finds up to `options.motifs` motifs, masking each one's sites before it looks for the next. It
 // stops early only when fewer than two sequences have room for a site.
 pub fn discover(sequences: [Text], options: Options) -> List<Motif> fails BadLetter {
+  claim succeeds == every text in sequences {
+    every letter in text.bytes { options.alphabet.allows(letter) }
+  }
+
   claim if succeeds { result.size <= options.motifs and never_overlap(result) }
   claim if succeeds {
     every motif in result { is_faithful(motif, sequences, options) }

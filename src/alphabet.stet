@@ -60,6 +60,12 @@ pub fn code_of(alphabet: Alphabet, letter: u8) -> u8? {
   if alphabet.unknown.bytes.has(alphabet.normalized(letter)) { hidden } else { none }
 }
 
+// Whether a letter may stand in a sequence.
+pub spec fn Alphabet.allows(self, letter: u8) -> Bool {
+  spelled = if @ignores_case { letter.upper_ascii() } else { letter }
+  @symbols.bytes.has(spelled) or @unknown.bytes.has(spelled)
+}
+
 fn Alphabet.normalized(self, letter: u8) -> u8 {
   if @ignores_case { letter.upper_ascii() } else { letter }
 }

@@ -16,6 +16,10 @@ BadLetter is Shown {
 // A stray letter is refused and not hidden, since it usually means the wrong alphabet, or a header
 // or a line break that would throw every later position off.
 pub fn encode(texts: [Text], alphabet: Alphabet) -> Dataset fails BadLetter {
+  claim succeeds == every text in texts {
+    every letter in text.bytes { alphabet.allows(letter) }
+  }
+
   claim if succeeds { stands_for(result, texts, alphabet) }
 
   var sequences = List<List<u8>>()
