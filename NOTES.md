@@ -13,3 +13,12 @@
 5. A motif that scores no better than one of its shuffled trials is labeled unconvincing.
 6. The comparison is fair: shuffled data has my data's composition and gaps, and is searched just as hard, so noise seldom convinces.
 7. The same sequences, options and seed give the same answer.
+
+## Other rules
+- A motif has at least two sites, since one isn't a shared pattern. So with only two sequences, both get a site.
+- Motifs are returned in the order that they were found, and their sites in the order of the sequences. Positions count from 0.
+- An unconvincing motif is returned and masked like any other, and the search goes on.
+- A sequence that's empty or too short gets no site, and keeps its number.
+- For each motif, the background is fitted to what's still unmasked, and that's what is shuffled. Masked and unknown positions stay in place, and each stretch between them is shuffled by itself.
+- A tie in the consensus goes to the symbol that's first in the alphabet.
+- A caller's own alphabet is ASCII, has no letter twice, and tells upper case from lower.

@@ -1,3 +1,83 @@
 # motif
 
-Finds an unknown short pattern that recurs imperfectly across many sequences, by Gibbs sampling, and checks it against shuffled data.
+A Stet package that finds an unknown short pattern that recurs imperfectly across many sequences, and says whether to believe it.
+
+It guesses one site in each sequence. Then it repeatedly sets a sequence aside, and redraws its site, or no site, from the pattern that the others imply (Gibbs sampling). It runs the same search on shuffled copies of the input, to see what chance alone can score. Then it masks the sites, and looks for the next motif.
+
+## Using it
+
+Add the package with `stet add PATH/TO/THIS/FOLDER lab/motif`.
+
+```stet
+import lab/motif
+
+fn main() {
+  sequences: List<Text> = [
+    "ccgtaTGACGTCATCGAttagcgatacct",
+    "atTGACGTCTTCGAggcatcaagtcagta",
+    "gcatttacggaccaTGACGACATCGAgct",
+    "acgggtatcattgcaccagtaaggctatc",
+    "ggctaatcTGTCGTCATCGAcagtttagc",
+    "TGACGTCATCCAagtcggatttacaggca",
+    "ctaggcaattgTGACGTCATGGAtcctag",
+  ]
+
+  for found in motif.discover(sequences, motif.Options { width: 12 }) {
+    Console.print("{found.consensus()} is {found.verdict}")
+    for site in found.sites { Console.print("sequence {site.sequence} at {site.start}") }
+  }
+}
+```
+
+```text
+TGACGTCATCGA is convincing
+sequence 0 at 5
+sequence 1 at 2
+sequence 2 at 14
+sequence 4 at 8
+sequence 5 at 0
+sequence 6 at 11
+```
+
+**Always look at the verdict,** since the search finds something even in noise. demo/main.stet looks for several motifs and prints their counts. Build and run it with `stet build demo/main.stet -o tmp/demo && tmp/demo`.
+
+| Option | Default | What it is |
+|-|-|-|
+| `width` | | How many symbols a site has |
+| `motifs` | 1 | How many to look for. You get fewer only once no two sequences have room for a site |
+| `alphabet` | `motif.dna` | Or `motif.rna`, `motif.protein`, or your own, as in `motif.Alphabet.new("01", unknown: "?")` |
+| `background` | `:pairs` | `:pairs` expects each letter to depend on the one before, and its shuffles keep adjacent pairs. `:letters` models and keeps only the composition |
+| `trials` | 19 | How many shuffles a motif has to beat. Noise beats them all once in `trials + 1` times, so use 99 for p = 0.01 |
+| `restarts`, `sweeps` | 5, 100 | How many guesses each search starts from, and how often each site is then redrawn. Raise them for a faint motif |
+| `seed` | 0 | The same seed gives the same answer |
+
+| A `Motif` has | What it is |
+|-|-|
+| `sites` | Each is `sequences[site.sequence][site.start..site.end]`. A sequence has one or none |
+| `counts`, `symbols` | `counts[column][i]` is how many sites have `symbols[i]` in that column |
+| `consensus()` | Each column's commonest symbol |
+| `score` | The log odds of these sites against no sites at all, in bits |
+| `shuffled_scores`, `p_value()` | Each trial's best score, and the estimated chance that noise scores as well as the motif |
+| `verdict` | `:convincing` if it beat every trial, and otherwise `:unconvincing` |
+
+Pass bare letters, with no FASTA headers, gaps or line breaks. Any letter outside the alphabet makes `discover` fail with a `BadLetter` that says where it is. The built-in alphabets ignore case, and accept ambiguous letters such as N, which no site covers. Only the given strand is searched. Remove duplicate sequences first, since all that they share looks like a motif.
+
+Time grows with the letters, the width, and each of `motifs`, `trials`, `restarts` and `sweeps`. With the defaults on four cores, a DNA motif of width 12 takes 0.5 s in 100 sequences of 500 letters, 5 s in 1,000 and 35 s in 5,000 (bench/main.stet).
+
+## What's proved
+
+For every call of `discover` that ends without a panic:
+
+- Each column's counts add up to the number of sites, and are the counts of the letters that your sequences have at those sites.
+- Each site has the width that you asked for and lies wholly inside its sequence. A motif has at most one site in a sequence.
+- No site overlaps a site of an earlier motif.
+- A motif has one shuffled score for each trial, and is labeled convincing exactly when its score is above them all. That the scores themselves are right is only tested.
+- The call fails exactly when a sequence has a letter that the alphabet doesn't allow.
+
+## What's only tested
+
+- Planted motifs are found, and the search stops early only for lack of room. It's a random search, so it can miss a faint motif, and can take a chance resemblance for a site.
+- The score agrees with one worked out by hand, and the sampler visits each alignment as often as its score says it should.
+- Shuffles keep the gaps and the composition, and give each allowed order equally often. Noise ranks evenly among its shuffles.
+- A seed repeats its answer.
+- The search ends, and doesn't panic. Indexes and sums that aren't proved safe are checked at run time.
