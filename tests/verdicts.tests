@@ -51,3 +51,10 @@ test "runs of one letter pass for a motif against single letters, but not agains
   expect discover(sequences, Options { ..options, background: :letters })[0].verdict == :convincing
   expect discover(sequences, Options { ..options, background: :pairs })[0].verdict == :unconvincing
 }
+
+test "a later motif's trials shuffle only what the earlier one left" {
+  sequences: List<Text> = ["AAAANCCCC", "AAAANCCCC", "AAAANCCCC", "AAAA"]
+  found = discover(sequences, Options { width: 4, motifs: 2, background: :letters, sweeps: 5 })
+  expect found.size == 2 and found[0].score != found[1].score
+  expect found.all(one => one.shuffled_scores == List.filled(19, one.score))
+}
