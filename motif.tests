@@ -1,0 +1,33 @@
+import ./src/shuffle { shuffled }
+import ./tests/planted { noise }
+
+// Counting how often noise convinces takes hundreds of runs to show a slightly weaker trial, so
+// this repeats each search and compares exactly. It uses noise, where more effort still pays.
+test "the real data and each of its shuffles get the very search that the caller asked for" {
+  set_time_limit(120s)
+  asked = each(
+    Options { width: 8 },
+    Options { width: 8, trials: 4, restarts: 1, sweeps: 1000, seed: 1 },
+    Options { width: 8, trials: 4, restarts: 40, sweeps: 1, seed: 2 },
+    Options { width: 6, trials: 4, sweeps: 3, seed: -3, motifs: 3, background: :letters },
+  )
+
+  var source = random.new(1)
+  sequences = noise(edit source, 15, 80)
+  found = discover(sequences, asked)
+  expect found.size == asked.motifs
+
+  var remaining = encode(sequences, dna), seeds = random.new(asked.seed)
+  for motif in found {
+    expect search(remaining, asked, seeds.next())?.score == motif.score
+
+    trials_seed = seeds.next()
+    for trial in 0..asked.trials {
+      var rng = random.stream(trials_seed, trial)
+      control = shuffled(remaining, asked.background, edit rng)
+      expect search(control, asked, rng.next())?.score == motif.shuffled_scores[trial]
+    }
+
+    mask(edit remaining, motif.sites)
+  }
+}
