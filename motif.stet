@@ -68,7 +68,9 @@ pub fn discover(sequences: [Text], options: Options) -> List<Motif> fails BadLet
 
   claim if succeeds { result.size <= options.motifs and never_overlap(result) }
   claim if succeeds {
-    every motif in result { is_faithful(motif, sequences, options) }
+    every motif in result {
+      is_faithful(motif, sequences, options) and motif.sites.size >= 2
+    }
   }
 
   var remaining = encode(sequences, options.alphabet)
@@ -94,7 +96,9 @@ pub fn discover(sequences: [Text], options: Options) -> List<Motif> fails BadLet
 }
 
 fn next_motif(remaining: Dataset, options: Options, edit rng: Rng) -> Motif? {
-  claim if result is some(motif) { is_found_in(motif, remaining, options) }
+  claim if result is some(motif) {
+    is_found_in(motif, remaining, options) and motif.sites.size >= 2
+  }
 
   find = try search(remaining, options, rng.next())
   trials = shuffled_scores(remaining, options, rng.next())

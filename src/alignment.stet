@@ -16,9 +16,13 @@ pub type Alignment {
   counts: List<Int>,
   count_logs: List<F32>,
 }
+  claim @site_count == @windows.count(window => window is not none)
 
 // Returns an alignment with no sites.
 pub fn Alignment.new(space: Space) -> Alignment {
+  claim result.windows.size == space.tracks.size
+  claim every window in result.windows { window is none }
+
   stride = stride_for(space.pseudocounts.size)
   var count_logs = List.filled(space.width * stride, F32(0))
   for column in 0..space.width {
@@ -36,13 +40,15 @@ pub fn Alignment.new(space: Space) -> Alignment {
 
 // Moves a track's site to a window, or takes it away.
 pub fn Alignment.set(edit self, space: Space, track: Size, window: Size?) {
+  claim track < @windows.size and @windows == (old @windows).with_item_at(track, window)
+
   if @windows[track] is some(previous) { @tally(space, space.word(track, previous), -1) }
   if window is some(next) { @tally(space, space.word(track, next), 1) }
+  @site_count += Int(window is not none) - Int(@windows[track] is not none)
   @windows[track] = window
 }
 
 fn Alignment.tally(edit self, space: Space, word: [u8], change: Int) {
-  @site_count += change
   for column, symbol in word {
     cell = column * @stride + symbol
     @counts[cell] += change

@@ -5,6 +5,8 @@ import ./alignment { Alignment }
 import ./space { Space, Track }
 
 pub fn at_random(space: Space, edit rng: Rng) -> Alignment {
+  claim result.site_count == result.windows.size == space.tracks.size
+
   var guess = Alignment(space)
   for index, track in space.tracks { guess.set(space, index, rng.below(track.starts.size)) }
   guess
@@ -13,6 +15,7 @@ pub fn at_random(space: Space, edit rng: Rng) -> Alignment {
 // Puts each site in the window whose middle is most like `word`.
 pub fn around(space: Space, word: [u8]) -> Alignment {
   require word.size <= space.width
+  claim result.site_count == result.windows.size == space.tracks.size
 
   var guess = Alignment(space)
   for index, track in space.tracks {

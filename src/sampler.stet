@@ -8,6 +8,11 @@ import ./space { Space }
 // One site isn't a shared pattern.
 pub const min_sites = 2
 
+// Whether an alignment is of this space's tracks, and has enough sites. Every move keeps this true.
+pub spec fn is_shared(space: Space, alignment: Alignment) -> Bool {
+  alignment.windows.size == space.tracks.size and alignment.site_count >= min_sites
+}
+
 // How often the sampler stops to see which peak it's near.
 const sweeps_per_climb = 10
 
@@ -20,6 +25,8 @@ const least_gain = 1e-6
 
 // Runs the sampler from a guess, and returns the best alignment that it came near.
 pub fn sample(space: Space, take guess: Alignment, sweeps: Int, edit rng: Rng) -> Alignment {
+  claim if is_shared(space, guess) { is_shared(space, result) }
+
   var current = guess, gains = List<F32>()
   var best = climb(space, current, edit gains)
   for sweep in 1..=sweeps {
@@ -43,6 +50,8 @@ fn redraw(
   edit gains: List<F32>,
   edit rng: Rng,
 ) {
+  claim if is_shared(space, old alignment) { is_shared(space, alignment) }
+
   choose_site(
     space,
     edit alignment,
@@ -71,6 +80,8 @@ fn choose_site(
 
 // A sample always has some poor sites, which this drops or moves.
 fn climb(space: Space, take start: Alignment, edit gains: List<F32>) -> Alignment {
+  claim if is_shared(space, start) { is_shared(space, result) }
+
   var alignment = start
   for _ in 0..steps_per_climb {
     if not improve(space, edit alignment, edit gains) { break }
@@ -82,6 +93,8 @@ fn climb(space: Space, take start: Alignment, edit gains: List<F32>) -> Alignmen
 // Makes the best move for each track, or if that's no help, for all of them together. Returns
 // whether the score rose.
 fn improve(space: Space, edit alignment: Alignment, edit gains: List<F32>) -> Bool {
+  claim if is_shared(space, old alignment) { is_shared(space, alignment) }
+
   to_beat = alignment.score(space) + least_gain
   for track in 0..space.tracks.size {
     choose_site(space, edit alignment, track, edit gains, (edit choices) => find_largest(choices))
@@ -95,14 +108,21 @@ fn improve(space: Space, edit alignment: Alignment, edit gains: List<F32>) -> Bo
 // The sites can settle on a motif's edge, all off by the same amount, and no move of a single site
 // can mend that. So this tries sliding them all.
 fn best_shift(space: Space, alignment: Alignment) -> Alignment {
-  candidates = [0, -1, 1, -2, 2].map(offset => shifted(space, alignment, offset))
-  candidates.max_by(candidate => {
-    if candidate.site_count >= min_sites { candidate.score(space) } else { -F64.infinity() }
-  }) else panic("there are candidates")
+  claim is_shared(space, result)
+
+  var candidates = [0, -1, 1, -2, 2].map(offset => shifted(space, alignment, offset))
+  candidates.retain(candidate => candidate.site_count >= min_sites)
+
+  // So the sampler never reaches this panic.
+  prove if is_shared(space, alignment) { not candidates.is_empty() }
+  candidates.max_by(candidate => candidate.score(space)) else panic("a shift by 0 keeps every site")
 }
 
 // A site is dropped if it would leave its sequence or meet a hidden position.
 fn shifted(space: Space, alignment: Alignment, offset: Int) -> Alignment {
+  claim result.windows.size == space.tracks.size
+  claim if offset == 0 and is_shared(space, alignment) { result.windows == alignment.windows }
+
   var moved = Alignment(space)
   for track, choice in alignment.windows {
     window = choice else continue

@@ -38,6 +38,7 @@ const block_size = 32
 // be finite, and are overwritten.
 pub simd fn draw(edit weights: [F32], edit rng: Rng) -> Size {
   require weights.size >= 1
+  claim result < weights.size
 
   largest = weights.max() else panic("there's at least one weight")
   for i in 0..weights.size {
@@ -62,6 +63,7 @@ pub simd fn draw(edit weights: [F32], edit rng: Rng) -> Size {
 // Returns the position of the largest value, or of the first if several tie.
 pub simd fn find_largest(values: [F32]) -> Size {
   require values.size >= 1
+  claim result < values.size
 
   largest = values.max() else panic("there's at least one value")
   var first: Size = 0

@@ -6,7 +6,7 @@ import ./alignment { Alignment }
 import ./dataset { Dataset }
 import ./guess
 import ./options { Options }
-import ./sampler { min_sites, sample }
+import ./sampler { is_shared, min_sites, sample }
 import ./sites { Site, is_open_site, one_per_sequence }
 import ./space { Space, are_tracks_of }
 
@@ -17,6 +17,7 @@ pub data Find { sites: List<Site>, score: F64 }
 // sequences have room for a site.
 pub fn search(dataset: Dataset, options: Options, seed: u64) -> Find? {
   claim if result is some(find) { are_sites_in(dataset, options.width, find.sites) }
+  claim if result is some(find) { find.sites.size >= min_sites }
 
   space = Space(dataset, options.width, options.background)
   if space.tracks.size < min_sites { return none }
@@ -26,6 +27,8 @@ pub fn search(dataset: Dataset, options: Options, seed: u64) -> Find? {
 }
 
 fn best_alignment(space: Space, options: Options, seed: u64) -> Alignment {
+  claim if space.tracks.size >= min_sites { is_shared(space, result) }
+
   // The other guesses are random, since a faint motif may not repeat any word exactly.
   words = guess.enriched_words(space, options.restarts.ceil_div(2))
   results = parallel.filled_by(options.restarts, restart => {
@@ -50,7 +53,9 @@ pub spec fn are_sites_in(dataset: Dataset, width: Int, sites: [Site]) -> Bool {
 // The dataset is only here for the claim.
 fn sites_of(dataset: Dataset, space: Space, windows: [Size?]) -> List<Site> {
   proved require are_tracks_of(dataset, space.width, space.tracks)
+  proved require windows.size == space.tracks.size
   claim are_sites_in(dataset, space.width, result)
+  claim result.size == windows.count(window => window is not none)
 
   var sites = List<Site>()
   for index, track in space.tracks {
