@@ -4,14 +4,15 @@
 pub module
 
 import random { Rng }
-import ./src/alphabet
+import ./src/alphabet { hidden }
 import ./src/background
 import ./src/dataset { Dataset, encode, stands_for }
 import ./src/options
-import ./src/search { are_sites_in, search }
+import ./src/search { are_sites_in, is_searchable, search }
 import ./src/significance { judge, shuffled_scores }
 import ./src/sites {
-  are_masked, count_column, is_column_count, is_open_site, mask, one_per_sequence,
+  are_masked, count_column, cover, has_window, is_column_count, is_open_site, mask,
+  one_per_sequence,
 }
 
 // What to look for, and how hard. Only `width` has no default.
@@ -73,6 +74,10 @@ pub fn discover(sequences: [Text], options: Options) -> List<Motif> fails BadLet
     }
   }
 
+  claim if succeeds and result.size < options.motifs {
+    count_with_room(sequences, options, result) < 2
+  }
+
   var remaining = encode(sequences, options.alphabet)
   var found = List<Motif>(), rng = random.new(options.seed)
   for round in 0..options.motifs {
@@ -81,7 +86,9 @@ pub fn discover(sequences: [Text], options: Options) -> List<Motif> fails BadLet
     // This is why sites never overlap: earlier ones are hidden, and a new one covers nothing
     // hidden.
     invariant every earlier in found { are_masked(remaining, earlier.sites) }
+    invariant is_left_by(remaining, sequences, options.alphabet, found)
 
+    proof room_carries_over(remaining, sequences, options, found)
     motif = next_motif(remaining, options, edit rng) else break
     proof counts_carry_over(motif, remaining, sequences, options)
     prove every earlier in found { are_apart(earlier.sites, motif.sites) } by {
@@ -96,6 +103,7 @@ pub fn discover(sequences: [Text], options: Options) -> List<Motif> fails BadLet
 }
 
 fn next_motif(remaining: Dataset, options: Options, edit rng: Rng) -> Motif? {
+  claim (result is not none) == is_searchable(remaining, options.width)
   claim if result is some(motif) {
     is_found_in(motif, remaining, options) and motif.sites.size >= 2
   }
@@ -179,6 +187,39 @@ spec fn are_apart(these: [Site], those: [Site]) -> Bool {
   }
 }
 
+// How many sequences could take one more site, beside those of these motifs.
+spec fn count_with_room(sequences: [Text], options: Options, motifs: [Motif]) -> Int {
+  range_list(0, sequences.size).count(sequence => has_room(sequences, options, motifs, sequence))
+}
+
+spec fn has_room(sequences: [Text], options: Options, motifs: [Motif], sequence: Int) -> Bool {
+  sequences.get(sequence) is some(text) and any start in 0..text.size + 1 - options.width {
+    every at in start..start + options.width {
+      is_free(text[at], options.alphabet, motifs, sequence, at)
+    }
+  }
+}
+
+// Whether the letter at this position is one of the symbols, and isn't in any motif's site.
+spec fn is_free(letter: u8, letters: Alphabet, motifs: [Motif], sequence: Int, at: Int) -> Bool {
+  letters.index_of(letter) is not none
+    and every motif in motifs { not cover(motif.sites, sequence, at) }
+}
+
+// Whether the dataset is the caller's sequences, with all but their free positions hidden.
+spec fn is_left_by(
+  remaining: Dataset,
+  sequences: [Text],
+  letters: Alphabet,
+  motifs: [Motif],
+) -> Bool {
+  stands_for(remaining, sequences, letters) and every sequence, codes in remaining.sequences {
+    every at, code in codes {
+      (code != hidden) == is_free(sequences[sequence][at], letters, motifs, sequence, at)
+    }
+  }
+}
+
 // This is like `is_faithful`, but about the masked codes and not the caller's letters.
 spec fn is_found_in(motif: Motif, remaining: Dataset, options: Options) -> Bool {
   are_sites_in(remaining, options.width, motif.sites)
@@ -194,6 +235,22 @@ spec fn is_found_in(motif: Motif, remaining: Dataset, options: Options) -> Bool 
 proof fn counts_carry_over(motif: Motif, remaining: Dataset, sequences: [Text], options: Options) {
   require is_found_in(motif, remaining, options), stands_for(remaining, sequences, options.alphabet)
   claim is_faithful(motif, sequences, options)
+}
+
+// A run of free positions in the caller's sequence is an open window in the masked one.
+proof fn room_carries_over(
+  remaining: Dataset,
+  sequences: [Text],
+  options: Options,
+  motifs: [Motif],
+) {
+  require is_left_by(remaining, sequences, options.alphabet, motifs)
+  claim is_searchable(remaining, options.width)
+    == (count_with_room(sequences, options, motifs) >= 2)
+
+  prove every sequence, codes in remaining.sequences {
+    has_window(codes, options.width) == has_room(sequences, options, motifs, sequence)
+  }
 }
 
 // If two sites overlapped, the later of their starts would be both hidden and open.

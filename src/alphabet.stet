@@ -11,6 +11,8 @@ pub type Alphabet {
   pub readonly unknown: Text,
   ignores_case: Bool,
 }
+  // So no symbol's code is mistaken for `hidden`.
+  claim 1 <= @symbols.size <= 128
 
 pub const dna = Alphabet { symbols: "ACGT", unknown: "NRYSWKMBDHV", ignores_case: true }
 pub const rna = Alphabet { symbols: "ACGU", unknown: "NRYSWKMBDHV", ignores_case: true }
@@ -35,6 +37,9 @@ BadAlphabet is Shown {
 
 // Makes an alphabet of your own, in which upper and lower case are different letters.
 pub fn Alphabet.new(symbols: Str, unknown: Str = "") -> Alphabet fails BadAlphabet {
+  claim succeeds == (symbols.size >= 1 and are_distinct_ascii(symbols.bytes + unknown.bytes))
+  claim if succeeds { result.symbols == symbols and result.unknown == unknown }
+
   if symbols.is_empty() { fail :no_symbols }
   letters = concat([symbols, unknown])
   if not letters.is_ascii() { fail :not_ascii }
@@ -42,7 +47,12 @@ pub fn Alphabet.new(symbols: Str, unknown: Str = "") -> Alphabet fails BadAlphab
     if letters[..at].has(letter) { fail :repeated(Char(letter)) }
   }
 
+  proof pigeonhole_in_range(letters, letter => Int(letter), 0, 128)
   Alphabet { symbols, unknown, ignores_case: false }
+}
+
+spec fn are_distinct_ascii(letters: [u8]) -> Bool {
+  every at, letter in letters { letter < 128 and not letters[..at].has(letter) }
 }
 
 // Returns the position of a letter among the symbols, which is also where a column counts it.

@@ -21,6 +21,13 @@ pub fn encode(texts: [Text], alphabet: Alphabet) -> Dataset fails BadLetter {
   }
 
   claim if succeeds { stands_for(result, texts, alphabet) }
+  claim if succeeds {
+    every sequence, codes in result.sequences {
+      every at, code in codes {
+        (code == hidden) == (alphabet.index_of(texts[sequence][at]) is none)
+      }
+    }
+  }
 
   var sequences = List<List<u8>>()
   for sequence, text in texts {

@@ -7,7 +7,7 @@ import ./dataset { Dataset }
 import ./guess
 import ./options { Options }
 import ./sampler { is_shared, min_sites, sample }
-import ./sites { Site, is_open_site, one_per_sequence }
+import ./sites { Site, has_window, is_open_site, one_per_sequence }
 import ./space { Space, are_tracks_of }
 
 // The score is in bits.
@@ -16,6 +16,7 @@ pub data Find { sites: List<Site>, score: F64 }
 // Runs the sampler from several guesses, and keeps the best result. Returns none if fewer than two
 // sequences have room for a site.
 pub fn search(dataset: Dataset, options: Options, seed: u64) -> Find? {
+  claim (result is not none) == is_searchable(dataset, options.width)
   claim if result is some(find) { are_sites_in(dataset, options.width, find.sites) }
   claim if result is some(find) { find.sites.size >= min_sites }
 
@@ -42,6 +43,10 @@ fn best_alignment(space: Space, options: Options, seed: u64) -> Alignment {
   })
 
   results.max_by(alignment => alignment.score(space)) else panic("there's at least one restart")
+}
+
+pub spec fn is_searchable(dataset: Dataset, width: Int) -> Bool {
+  dataset.sequences.count(codes => has_window(codes, width)) >= min_sites
 }
 
 pub spec fn are_sites_in(dataset: Dataset, width: Int, sites: [Site]) -> Bool {

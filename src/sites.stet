@@ -18,6 +18,11 @@ pub spec fn is_open_site(dataset: Dataset, site: Site) -> Bool {
     and is_open(dataset.sequences[site.sequence], site.start, site.end)
 }
 
+// Whether a site would fit somewhere in this sequence.
+pub spec fn has_window(codes: [u8], width: Int) -> Bool {
+  any start in 0..codes.size { is_open(codes, start, start + width) }
+}
+
 // Whether the sites are in the order of their sequences, with at most one in each.
 pub spec fn one_per_sequence(sites: [Site]) -> Bool {
   every later in 0..sites.size {
@@ -28,10 +33,17 @@ pub spec fn one_per_sequence(sites: [Site]) -> Bool {
 // Returns each position where a site could start, in order.
 pub fn open_starts(codes: [u8], width: Width) -> List<Size> {
   claim every start in result { is_open(codes, start, start + width) }
+  claim every start in 0..codes.size {
+    if is_open(codes, start, start + width) { result.has(start) }
+  }
 
   var starts = List<Size>(), first_open: Size = 0
   for at, code in codes {
     invariant first_open <= at and every before in first_open..at { codes[before] != hidden }
+    invariant first_open == 0 or codes[first_open - 1] == hidden
+    invariant every start in 0..at + 1 - width {
+      if is_open(codes, start, start + width) { starts.has(start) }
+    }
 
     if code == hidden { first_open = at + 1 }
     if at + 1 - first_open >= width { starts.push(at + 1 - width) }
@@ -68,10 +80,20 @@ spec fn has_symbol(dataset: Dataset, site: Site, column: Int, symbol: Int) -> Bo
 pub fn mask(edit dataset: Dataset, sites: [Site]) {
   claim only_hides(old dataset, dataset)
   claim are_masked(dataset, sites)
+  claim every sequence, codes in dataset.sequences {
+    every at, code in codes {
+      cover(sites, sequence, at) or code == (old dataset).sequences[sequence][at]
+    }
+  }
 
   for site in sites {
     dataset.sequences[site.sequence][site.start..site.end].fill(hidden)
   }
+}
+
+// Whether one of the sites includes this position.
+pub spec fn cover(sites: [Site], sequence: Int, at: Int) -> Bool {
+  any site in sites { site.sequence == sequence and site.start <= at < site.end }
 }
 
 pub spec fn are_masked(dataset: Dataset, sites: [Site]) -> Bool {

@@ -2,7 +2,7 @@
 
 import ./background { Background, Model, fit }
 import ./dataset { Dataset, Stretch, stretches }
-import ./sites { Width, is_open, open_starts }
+import ./sites { Width, has_window, is_open, open_starts }
 
 // A sequence that has room for a site. Its windows are numbered by their positions in `starts`.
 pub data Track {
@@ -27,6 +27,7 @@ pub data Space {
 
 pub fn Space.new(dataset: Dataset, width: Width, background: Background) -> Space {
   claim result.width == width and are_tracks_of(dataset, width, result.tracks)
+  claim result.tracks.size == dataset.sequences.count(codes => has_window(codes, width))
 
   model = fit(dataset, background)
   var tracks = List<Track>()
@@ -60,6 +61,7 @@ pub spec fn are_tracks_of(dataset: Dataset, width: Int, tracks: [Track]) -> Bool
 
 fn Track.new(sequence: Size, codes: [u8], width: Width, model: Model) -> Track {
   claim result.sequence == sequence
+  claim result.starts.is_empty() == not has_window(codes, width)
   claim every start in result.starts { is_open(codes, start, start + width) }
 
   starts = open_starts(codes, width)
