@@ -62,6 +62,11 @@ pub data Stretch { start: Size, end: Size }
 
 // Returns the longest stretches that lie between a sequence's hidden positions, in order.
 pub fn stretches(codes: [u8]) -> List<Stretch> {
+  claim every stretch in result {
+    stretch.start < stretch.end <= codes.size
+      and every at in stretch.start..stretch.end { codes[at] != hidden }
+  }
+
   var found = List<Stretch>(), start: Size = 0
   for at, code in codes {
     if code == hidden {

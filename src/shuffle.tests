@@ -30,6 +30,28 @@ test "a shuffle keeps each sequence's gaps and composition" (
   }
 }
 
+// Returning the data unchanged would meet the claim on `shuffled`, and leave the motif in a trial.
+test "each stretch is shuffled by itself, and all the way along" {
+  background = each(Background.all)
+  symbol_count = each(4, 20, 128)
+  var rng = random.new(1)
+  var before = List.filled_by(3000, _ => u8(rng.below(symbol_count)))
+  before[1000] = hidden
+
+  dataset = Dataset { symbol_count, sequences: [before, before] }
+  control = shuffled(dataset, background, edit rng)
+  expect control.sequences[0] != control.sequences[1]
+  for after in control.sequences {
+    for (start, end) in [(0, 1000), (1001, 3000)] {
+      expect after[start..end].sorted() == before[start..end].sorted()
+      expect (sorted_pairs(after[start..end]) == sorted_pairs(before[start..end]))
+        == (background is :pairs)
+    }
+
+    for start in 0..3000 by 20 { expect after[start..start + 20] != before[start..start + 20] }
+  }
+}
+
 // Tries every word of this length over A, C and G.
 fn count_orders(codes: [u8], background: Background) -> Int {
   var count = 0
