@@ -9,7 +9,7 @@ import ./src/background
 import ./src/dataset { Dataset, encode, stands_for }
 import ./src/options
 import ./src/search { are_sites_in, is_searchable, search }
-import ./src/significance { judge, shuffled_scores }
+import ./src/significance { is_fair_trial, judge, shuffled_scores }
 import ./src/sites {
   are_masked, count_column, cover, has_window, is_column_count, is_open_site, mask,
   one_per_sequence,
@@ -78,6 +78,8 @@ pub fn discover(sequences: [Text], options: Options) -> List<Motif> fails BadLet
     count_with_room(sequences, options, result) < 2
   }
 
+  claim if succeeds { are_compared_fairly(result, sequences, options) }
+
   var remaining = encode(sequences, options.alphabet)
   var found = List<Motif>(), rng = random.new(options.seed)
   for round in 0..options.motifs {
@@ -87,6 +89,7 @@ pub fn discover(sequences: [Text], options: Options) -> List<Motif> fails BadLet
     // hidden.
     invariant every earlier in found { are_masked(remaining, earlier.sites) }
     invariant is_left_by(remaining, sequences, options.alphabet, found)
+    invariant are_compared_fairly(found, sequences, options)
 
     proof room_carries_over(remaining, sequences, options, found)
     motif = next_motif(remaining, options, edit rng) else break
@@ -95,6 +98,7 @@ pub fn discover(sequences: [Text], options: Options) -> List<Motif> fails BadLet
       open_sites_miss_masked(remaining, earlier.sites, motif.sites)
     }
 
+    proof one_more_fair_comparison(found, motif, remaining, sequences, options)
     mask(edit remaining, motif.sites)
     found.push(motif)
   }
@@ -106,6 +110,11 @@ fn next_motif(remaining: Dataset, options: Options, edit rng: Rng) -> Motif? {
   claim (result is not none) == is_searchable(remaining, options.width)
   claim if result is some(motif) {
     is_found_in(motif, remaining, options) and motif.sites.size >= 2
+  }
+
+  claim if result is some(motif) {
+    is_find_of_search(motif, remaining, options)
+      and every score in motif.shuffled_scores { is_fair_trial(score, remaining, options) }
   }
 
   find = try search(remaining, options, rng.next())
@@ -220,6 +229,32 @@ spec fn is_left_by(
   }
 }
 
+// Whether each motif was fairly compared, on just what the motifs before it left.
+spec fn are_compared_fairly(motifs: [Motif], sequences: [Text], options: Options) -> Bool {
+  opaque
+  every round, motif in motifs {
+    any remaining: Dataset {
+      is_left_by(remaining, sequences, options.alphabet, motifs[..round])
+        and is_fair_comparison(motif, remaining, options)
+    }
+  }
+}
+
+spec fn is_fair_comparison(motif: Motif, remaining: Dataset, options: Options) -> Bool {
+  opaque
+  is_find_of_search(motif, remaining, options)
+    and every score in motif.shuffled_scores { is_fair_trial(score, remaining, options) }
+}
+
+// Whether `search` gets the motif's sites and score with exactly these options, from some seed.
+spec fn is_find_of_search(motif: Motif, remaining: Dataset, options: Options) -> Bool {
+  any seed: u64 {
+    search(remaining, options, seed) is some(find)
+      and find.sites == motif.sites
+      and identical(find.score, motif.score)
+  }
+}
+
 // This is like `is_faithful`, but about the masked codes and not the caller's letters.
 spec fn is_found_in(motif: Motif, remaining: Dataset, options: Options) -> Bool {
   are_sites_in(remaining, options.width, motif.sites)
@@ -250,6 +285,24 @@ proof fn room_carries_over(
 
   prove every sequence, codes in remaining.sequences {
     has_window(codes, options.width) == has_room(sequences, options, motifs, sequence)
+  }
+}
+
+// Adding a motif doesn't change what came before each earlier one.
+proof fn one_more_fair_comparison(
+  earlier: [Motif],
+  motif: Motif,
+  remaining: Dataset,
+  sequences: [Text],
+  options: Options,
+) {
+  require are_compared_fairly(earlier, sequences, options)
+  require is_left_by(remaining, sequences, options.alphabet, earlier)
+  require is_fair_comparison(motif, remaining, options)
+  claim are_compared_fairly(earlier + [motif], sequences, options)
+
+  prove every round in 0..=earlier.size {
+    identical((earlier + [motif])[..round], earlier[..round])
   }
 }
 

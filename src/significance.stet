@@ -5,7 +5,7 @@ import random
 import ./dataset { Dataset }
 import ./options { Options }
 import ./search { search }
-import ./shuffle { shuffled }
+import ./shuffle { is_shuffle_of, shuffled }
 
 pub type Verdict = convincing | unconvincing
 
@@ -13,13 +13,27 @@ pub type Verdict = convincing | unconvincing
 // data does, since a cheaper one would make noise look convincing.
 pub fn shuffled_scores(dataset: Dataset, options: Options, seed: u64) -> List<F64> {
   claim result.size == options.trials
+  claim every score in result { is_fair_trial(score, dataset, options) }
 
-  parallel.filled_by(options.trials, trial => {
-    var rng = random.stream(seed, trial)
-    control = shuffled(dataset, options.background, edit rng)
-    find = search(control, options, rng.next()) else panic("a shuffle keeps every window")
-    find.score
-  })
+  parallel.filled_by(options.trials, trial => trial_score(dataset, options, seed, trial))
+}
+
+fn trial_score(dataset: Dataset, options: Options, seed: u64, trial: Int) -> F64 {
+  claim is_fair_trial(result, dataset, options)
+
+  var rng = random.stream(seed, trial)
+  control = shuffled(dataset, options.background, edit rng)
+  find = search(control, options, rng.next()) else panic("a shuffle keeps every window")
+  find.score
+}
+
+// Whether the score comes from searching a shuffle of the dataset, with exactly these options.
+pub spec fn is_fair_trial(score: F64, dataset: Dataset, options: Options) -> Bool {
+  any control: Dataset {
+    is_shuffle_of(control, dataset) and any seed: u64 {
+      search(control, options, seed) is some(find) and identical(find.score, score)
+    }
+  }
 }
 
 pub fn judge(score: F64, trials: [F64]) -> Verdict {
