@@ -1,5 +1,7 @@
 import ./alphabet { dna }
 import ./dataset { encode }
+import ./guess { at_random }
+import ../tests/planted { noise }
 
 fn aligned(space: Space, windows: [Size?]) -> Alignment {
   var alignment = Alignment(space)
@@ -56,4 +58,23 @@ test "sampling gets from a wrong guess to the shared word" {
   space = gattacag_space()
   var rng = random.new(each(0..5))
   expect sample(space, aligned(space, [0, 5, 0, 4, 1]), 100, edit rng).windows == [2, 3, 4, 2, none]
+}
+
+test "sampling ends on a peak that's at least as high as every climb along the way" {
+  sweeps = each(7, 125)
+  var rng = random.new(each(0..6))
+  space = Space(encode(noise(edit rng, 60, 40), dna), 8, :pairs)
+  var current = at_random(space, edit rng), gains = List<F32>()
+  var replay = copy rng
+  var best = sample(space, current, sweeps, edit rng)
+
+  for sweep in 1..=sweeps {
+    for track in 0..60 { redraw(space, edit current, track, edit gains, edit replay) }
+    if sweep % sweeps_per_climb == 0 or sweep == sweeps {
+      expect climb(space, current, edit gains).score(space) <= best.score(space) + least_gain
+    }
+  }
+
+  expect replay.next() == rng.next()  // So it made as many redraws as this did.
+  expect not improve(space, edit best, edit gains)
 }
