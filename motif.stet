@@ -131,6 +131,13 @@ fn next_motif(remaining: Dataset, options: Options, edit rng: Rng) -> Motif? {
 
 // The commonest symbol of each column. A tie goes to the symbol that's first in the alphabet.
 pub fn Motif.consensus(self) -> Text {
+  claim result.size == @counts.size
+  claim every at, column in @counts {
+    any symbol in 0..@symbols.size {
+      result[at] == @symbols[symbol] and is_first_commonest(column, symbol)
+    }
+  }
+
   var text = ""
   for column in @counts {
     commonest = column.find_max_by(count => count) else panic("an alphabet has a symbol")
@@ -148,6 +155,12 @@ pub fn Motif.p_value(self) -> F64 {
 }
 
 // The claims above are written in terms of these definitions.
+
+spec fn is_first_commonest(column: [Int], symbol: Int) -> Bool {
+  column.get(symbol) is some(most) and every other, count in column {
+    if other < symbol { count < most } else { count <= most }
+  }
+}
 
 spec fn is_faithful(motif: Motif, sequences: [Text], options: Options) -> Bool {
   lie_inside(motif.sites, sequences, options.width)
