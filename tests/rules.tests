@@ -1,6 +1,8 @@
 // Checks the rules in NOTES.md on crowded, gappy input, using only what a caller can see.
 
-import motif { Background, Options, discover }
+import motif { Alphabet, Background, Options, discover }
+import random
+import ./planted { noise }
 
 type Letter = a | c | g | t | n
 type SmallWidth = Int where 1 <= it <= 5
@@ -46,4 +48,29 @@ test "the rules hold for any sequences" (
 
   with_room = unused.count(sequence => sequence.split('n').any(stretch => stretch.size >= width))
   expect found.size == 4 or (found.size < 4 and with_room < 2)
+}
+
+// The proofs say nothing of a call that panics or never ends. A column's layout changes between 8
+// symbols and 9, and 128 is the most that an alphabet can have.
+test "a search runs until there's no room left, whatever the alphabet's size" (
+  seed: u32,
+  width: SmallWidth,
+  background: Background,
+) {
+  symbols = List.filled_by(each(1, 2, 8, 9, 128), at => u8(127 - at)).utf8_lossy()
+  var rng = random.new(seed)
+  sequences = noise(edit rng, 3, 20, symbols) + noise(edit rng, 2, rng.below(8), symbols)
+  found = discover(sequences, Options {
+    width,
+    background,
+    alphabet: Alphabet(symbols),
+    motifs: Int.max_value(),
+    trials: 1,
+    restarts: 2,
+    sweeps: 1,
+  })
+
+  expect found.size >= 2
+  expect found.all(one => one.score.is_finite() and one.shuffled_scores[0].is_finite())
+  expect found.all(one => one.consensus().size == width)
 }
