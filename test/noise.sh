@@ -1,0 +1,22 @@
+#!/bin/sh
+# Runs the optimized package on noise, with the default options and real threads.
+set -eu
+
+work=$(mktemp -d)
+trap 'rm -rf "$work"' EXIT
+stet build test/noise/main.stet -o "$work/noise"
+STET_CORES=4 "$work/noise" 300 > "$work/several"
+
+# In a fair comparison, each rank from 0 to 19 is equally likely. The limits are three standard
+# deviations. The mean is the sharper test: trials of only 10 sweeps bring it down to 5.8.
+awk '
+  { total += $1; convincing += ($2 == "convincing") }
+  END {
+    printf "noise convinced in %d of %d runs, and its mean rank was %.2f\n", convincing, NR, total / NR
+    exit !(NR == 300 && convincing <= 26 && 8.5 <= total / NR && total / NR <= 10.5)
+  }
+' "$work/several"
+
+# A seed gives the same answer in another process, on another number of cores.
+STET_CORES=1 "$work/noise" 20 > "$work/one"
+head -n 20 "$work/several" | cmp - "$work/one"
