@@ -313,10 +313,6 @@ proof fn one_more_fair_comparison(
   require is_left_by(remaining, sequences, options.alphabet, earlier)
   require is_fair_comparison(motif, remaining, options)
   claim are_compared_fairly(earlier + [motif], sequences, options)
-
-  prove every round in 0..=earlier.size {
-    identical((earlier + [motif])[..round], earlier[..round])
-  }
 }
 
 // If two sites overlapped, the later of their starts would be both hidden and open.

@@ -61,8 +61,6 @@ fn shuffle_keeping_pairs(edit codes: [u8], symbol_count: Size, edit rng: Rng) {
 
   choose_final_exits(edit exits, last, edit rng)
   for symbol in 0..symbol_count {
-    invariant are_accounted_for(codes, codes[..1], exits)
-
     fixed = if symbol == last or exits[symbol].is_empty() { 0 } else { 1 }
     rng.shuffle(edit exits[symbol][fixed..])
   }

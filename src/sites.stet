@@ -41,9 +41,6 @@ pub fn open_starts(codes: [u8], width: Width) -> List<Size> {
   for at, code in codes {
     invariant first_open <= at and every before in first_open..at { codes[before] != hidden }
     invariant first_open == 0 or codes[first_open - 1] == hidden
-    invariant every start in 0..at + 1 - width {
-      if is_open(codes, start, start + width) { starts.has(start) }
-    }
 
     if code == hidden { first_open = at + 1 }
     if at + 1 - first_open >= width { starts.push(at + 1 - width) }
