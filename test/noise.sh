@@ -4,7 +4,7 @@ set -eu
 
 work=$(mktemp -d)
 trap 'rm -rf "$work"' EXIT
-stet build test/noise/main.stet -o "$work/noise"
+stet build noise/main.stet -o "$work/noise"
 STET_CORES=4 "$work/noise" 300 > "$work/several"
 
 # In a fair comparison, each rank from 0 to 19 is equally likely. The limits are three standard

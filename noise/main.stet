@@ -1,5 +1,6 @@
 // Searches fresh random DNA with the default options, as many times as its argument says. Each line
-// has how many trials scored as well as the find, and then the rest of the answer.
+// has how many trials scored as well as the find, and then the rest of the answer. test/noise.sh
+// checks them.
 
 import motif
 import random
