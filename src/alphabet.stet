@@ -57,9 +57,10 @@ spec fn are_distinct_ascii(letters: [u8]) -> Bool {
 
 // Returns the position of a letter among the symbols, which is also where a column counts it.
 pub fn Alphabet.index_of(self, letter: u8) -> Int? {
-  claim if result is some(index) {
-    @symbols[index] == if @ignores_case { letter.upper_ascii() } else { letter }
-  }
+  spec spelled = if @ignores_case { letter.upper_ascii() } else { letter }
+
+  claim (result is not none) == @symbols.bytes.has(spelled)
+  claim if result is some(index) { @symbols[index] == spelled }
 
   @symbols.bytes.find(@normalized(letter))
 }
