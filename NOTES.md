@@ -13,9 +13,11 @@
 5. A motif that scores no better than one of its shuffled trials is labeled unconvincing.
 6. The comparison is fair: shuffled data has my data's composition and gaps, and is searched just as hard, so noise seldom convinces.
 7. The same sequences, options and seed give the same answer.
+8. A motif has at least two sites, since one isn't a shared pattern.
+9. I get fewer motifs than I asked for only when fewer than two sequences have room for another site.
 
 ## Other rules
-- A motif has at least two sites, since one isn't a shared pattern. So with only two sequences, both get a site.
+- If only two sequences have room for a site, both get one.
 - Motifs are returned in the order that they were found, and their sites in the order of the sequences. Positions count from 0.
 - An unconvincing motif is returned and masked like any other, and the search goes on.
 - A sequence that's empty or too short gets no site, and keeps its number.

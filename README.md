@@ -68,16 +68,22 @@ Time grows with the letters, the width, and each of `motifs`, `trials`, `restart
 
 For every call of `discover` that ends without a panic:
 
-- Each column's counts add up to the number of sites, and are the counts of the letters that your sequences have at those sites.
-- Each site has the width that you asked for and lies wholly inside its sequence. A motif has at most one site in a sequence.
+- Each column's counts add up to the number of sites, and are the counts of the letters that your sequences have at those sites. The consensus has each column's commonest symbol, or the alphabet's first in a tie.
+- Each site has the width that you asked for and lies wholly inside its sequence. A motif has at least two sites, and at most one in a sequence.
 - No site overlaps a site of an earlier motif.
+- You get as many motifs as you asked for, unless fewer than two sequences still have room. Room is `width` symbols in a row, with no ambiguous letter or reported site among them.
+- A motif and each of its trials come from the same search, with exactly your options. The motif's search gets your sequences with just the ambiguous letters and the earlier motifs' sites hidden. A trial's gets the same hidden positions, and as many of each symbol in each sequence. That the shuffles and the searches' seeds are picked at random is only tested.
 - A motif has one shuffled score for each trial, and is labeled convincing exactly when its score is above them all. That the scores themselves are right is only tested.
 - The call fails exactly when a sequence has a letter that the alphabet doesn't allow.
 
+`Alphabet.new` accepts exactly the alphabets that have a symbol, are ASCII and have no letter twice.
+
 ## What's only tested
 
-- Planted motifs are found, and the search stops early only for lack of room. It's a random search, so it can miss a faint motif, and can take a chance resemblance for a site.
-- The score agrees with one worked out by hand, and the sampler visits each alignment as often as its score says it should.
-- Shuffles keep the gaps and the composition, and give each allowed order equally often. Noise ranks evenly among its shuffles.
-- A seed repeats its answer.
-- The search ends, and doesn't panic. Indexes and sums that aren't proved safe are checked at run time.
+- Planted motifs are found. It's a random search, so it can miss a faint motif, and can take a chance resemblance for a site.
+- A search makes every restart and sweep that you ask for, and keeps its best result.
+- Scores agree with one worked out by hand and with a plain model, and `p_value()` agrees with the scores. The sampler visits each alignment as often as its score says it should.
+- Shuffles mix each stretch by itself and all the way along, keep adjacent pairs under `:pairs`, and give each allowed order equally often.
+- Noise ranks evenly among its shuffles, so it seldom convinces. With the default options it did in 17 of 300 runs, where 15 are expected (test/noise.sh).
+- A seed repeats its answer, on one core or on four.
+- The search ends, and doesn't panic, with alphabets of 1 to 128 symbols. Indexes and sums that aren't proved safe are checked at run time.
