@@ -21,6 +21,13 @@ test "a pattern that no shuffle can destroy ties with every trial, and doesn't c
   expect found[0].verdict == :unconvincing and found[0].p_value() == 1.0
 }
 
+// These two can agree on an A and a G at best. Two of the shuffles do, in other columns.
+test "a trial that has the same pattern in another order is a tie" {
+  found = discover(["CAGT", "GAGA"], Options { width: 4, background: :letters })[0]
+  expect found.shuffled_scores.count(score => (score - found.score).abs() < 1e-12) == 2
+  expect found.verdict == :unconvincing and found.p_value() == 3.0 / 20.0
+}
+
 test "noise is equally likely to take each rank among its shuffles" {
   set_time_limit(120s)
   background = each(Background.all)
