@@ -56,7 +56,9 @@ pub type Motif {
   pub readonly verdict: Verdict,
 }
   claim every column in @counts { column.sum() == @sites.size }
-  claim (@verdict is :convincing) == every trial in @shuffled_scores { @score > trial }
+  claim if @verdict is :convincing { every trial in @shuffled_scores { @score > trial } }
+  // A lead that rounding could have made isn't a win, and any larger one is.
+  claim (@verdict is :convincing) == every trial in @shuffled_scores { @score - trial > 1e-6 }
 
 Motif is Equal
 

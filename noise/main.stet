@@ -15,7 +15,7 @@ fn main() -> u8 {
   for seed in 0..runs {
     sequences = List.filled_by(15, _ => List.filled_by(80, _ => "ACGT"[rng.below(4)]).utf8_lossy())
     found = motif.discover(sequences, motif.Options { width: 8, seed })[0]
-    rank = found.shuffled_scores.count(score => score >= found.score)
+    rank = found.shuffled_scores.count(score => found.score - score <= 1e-6)
     Console.print("{rank} {found.verdict} {found.score} {found.shuffled_scores} {found.sites}")
   }
 

@@ -36,7 +36,8 @@ test "the rules hold for any sequences" (
     }
 
     expect one.shuffled_scores.size == 2
-    expect (one.verdict is :unconvincing) == one.shuffled_scores.any(score => score >= one.score)
+    expect (one.verdict is :unconvincing)
+      == one.shuffled_scores.any(score => one.score - score <= 1e-6)
 
     expect one.counts.size == width
     for column, counts in one.counts {

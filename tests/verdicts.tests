@@ -28,6 +28,19 @@ test "a trial that has the same pattern in another order is a tie" {
   expect found.verdict == :unconvincing and found.p_value() == 3.0 / 20.0
 }
 
+// Small data has few possible scores, so many trials tie, by sums that round differently.
+test "rounding never decides a verdict or a p-value" (seed: u32, background: Background) {
+  var rng = random.new(seed)
+  sequences = noise(edit rng, rng.between(2, 4), rng.between(4, 10))
+  options = Options { width: rng.between(2, 4), background, motifs: 2, restarts: 1, sweeps: 2 }
+  for found in discover(sequences, options) {
+    not_beaten = found.shuffled_scores.count(score => score > found.score - 1e-9)
+    clearly_beaten = found.shuffled_scores.count(score => score < found.score - 1e-5)
+    expect F64(1 + not_beaten) / 20.0 <= found.p_value() <= F64(20 - clearly_beaten) / 20.0
+    expect (found.verdict is :convincing) == (found.p_value() == 1.0 / 20.0)
+  }
+}
+
 test "noise is equally likely to take each rank among its shuffles" {
   set_time_limit(120s)
   background = each(Background.all)
@@ -35,7 +48,7 @@ test "noise is equally likely to take each rank among its shuffles" {
   for seed in 0..200 {
     options = Options { width: 5, background, seed, trials: 3, restarts: 2, sweeps: 3 }
     one = discover(noise(edit rng, 6, 25), options)[0]
-    rank = one.shuffled_scores.count(score => score >= one.score)
+    rank = one.shuffled_scores.count(score => one.score - score <= 1e-6)
     expect (one.verdict is :convincing) == (rank == 0) and one.p_value() == F64(rank + 1) / 4.0
     times_ranked[rank] += 1
   }
