@@ -10,7 +10,7 @@
 2. The counts are of the symbols that I find when I look up the reported sites in my sequences.
 3. Every site lies wholly inside its sequence, and a motif has at most one site in each sequence.
 4. A site never overlaps a site of an earlier motif.
-5. A motif that scores no better than one of its shuffled trials is labeled unconvincing.
+5. A motif that scores no better than one of its shuffled trials is labeled unconvincing. A lead that only rounding made is no better.
 6. The comparison is fair: shuffled data has my data's composition and gaps, and is searched just as hard, so noise seldom convinces.
 7. The same sequences, options and seed give the same answer.
 8. A motif has at least two sites, since one isn't a shared pattern.

@@ -58,7 +58,7 @@ sequence 6 at 11
 | `consensus()` | Each column's commonest symbol |
 | `score` | The log odds of these sites against no sites at all, in bits |
 | `shuffled_scores`, `p_value()` | Each trial's best score, and the estimated chance that noise scores as well as the motif |
-| `verdict` | `:convincing` if it beat every trial, and otherwise `:unconvincing` |
+| `verdict` | `:convincing` if it beat every trial, and otherwise `:unconvincing`. Here and in `p_value()`, scores within a millionth of a bit are a tie |
 
 Pass bare letters, with no FASTA headers, gaps or line breaks. Any letter outside the alphabet makes `discover` fail with a `BadLetter` that says where it is. The built-in alphabets ignore case, and accept ambiguous letters such as N, which no site covers. Only the given strand is searched. Remove duplicate sequences first, since all that they share looks like a motif.
 
@@ -73,7 +73,7 @@ For every call of `discover` that ends without a panic:
 - No site overlaps a site of an earlier motif.
 - You get as many motifs as you asked for, unless fewer than two sequences still have room. Room is `width` symbols in a row, with no ambiguous letter or reported site among them.
 - A motif and each of its trials come from the same search, with exactly your options. The motif's search gets your sequences with just the ambiguous letters and the earlier motifs' sites hidden. A trial's gets the same hidden positions, and as many of each symbol in each sequence. That the shuffles and the searches' seeds are picked at random is only tested.
-- A motif has one shuffled score for each trial, and is labeled convincing exactly when its score is above them all. That the scores themselves are right is only tested.
+- A motif has one shuffled score for each trial, and is labeled convincing exactly when its score is above them all by more than a millionth of a bit. That the scores themselves are right is only tested.
 - The call fails exactly when a sequence has a letter that the alphabet doesn't allow.
 
 `Alphabet.new` accepts exactly the alphabets that have a symbol, are ASCII and have no letter twice.
@@ -82,7 +82,7 @@ For every call of `discover` that ends without a panic:
 
 - Planted motifs are found. It's a random search, so it can miss a faint motif, and can take a chance resemblance for a site.
 - A search makes every restart and sweep that you ask for, and keeps its best result.
-- Scores agree with one worked out by hand and with a plain model, and `p_value()` agrees with the scores. The sampler visits each alignment as often as its score says it should.
+- Scores agree with one worked out by hand and with a plain model, and `p_value()` agrees with the scores, ties included. The sampler visits each alignment as often as its score says it should.
 - Shuffles mix each stretch by itself and all the way along, keep adjacent pairs under `:pairs`, and give each allowed order equally often.
 - Noise ranks evenly among its shuffles, so it seldom convinces. With the default options it did in 17 of 300 runs, where 15 are expected (test/noise.sh).
 - A seed repeats its answer, on one core or on four.

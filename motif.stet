@@ -9,7 +9,7 @@ import ./src/background
 import ./src/dataset { Dataset, encode, stands_for }
 import ./src/options
 import ./src/search { are_sites_in, is_searchable, search }
-import ./src/significance { is_fair_trial, judge, shuffled_scores }
+import ./src/significance { beats, is_fair_trial, judge, shuffled_scores }
 import ./src/sites {
   are_masked, count_column, cover, has_window, is_column_count, is_open_site, mask,
   one_per_sequence,
@@ -52,11 +52,13 @@ pub type Motif {
   pub readonly score: F64,
   // The best score that the same search found in each shuffle of the same masked sequences.
   pub readonly shuffled_scores: List<F64>,
-  // A motif convinces if it beat every one of those.
+  // A motif convinces if it beat every one of those, by more than a millionth of a bit.
   pub readonly verdict: Verdict,
 }
   claim every column in @counts { column.sum() == @sites.size }
-  claim if @verdict is :convincing { every trial in @shuffled_scores { @score > trial } }
+  claim if @verdict is :convincing {
+    every trial in @shuffled_scores { @score > trial }
+  }
   // A lead that rounding could have made isn't a win, and any larger one is.
   claim (@verdict is :convincing) == every trial in @shuffled_scores { @score - trial > 1e-6 }
 
@@ -152,7 +154,7 @@ pub fn Motif.consensus(self) -> Text {
 // Estimates the chance that data with no motif would score this well. The real data counts as one
 // more trial, so this is never below 1 / (trials + 1).
 pub fn Motif.p_value(self) -> F64 {
-  as_good = @shuffled_scores.count(score => score >= @score)
+  as_good = @shuffled_scores.count(trial => not beats(@score, trial))
   F64(as_good + 1) / F64(@shuffled_scores.size + 1)
 }
 

@@ -37,5 +37,15 @@ pub spec fn is_fair_trial(score: F64, dataset: Dataset, options: Options) -> Boo
 }
 
 pub fn judge(score: F64, trials: [F64]) -> Verdict {
-  if trials.all(trial => score > trial) { :convincing } else { :unconvincing }
+  if trials.all(trial => beats(score, trial)) { :convincing } else { :unconvincing }
+}
+
+// Scores that should be equal can differ by rounding, as when two finds have the same columns in
+// another order. So a lead of up to this many bits is a tie.
+const tie_margin = 1e-6
+
+pub fn beats(score: F64, trial: F64) -> Bool {
+  claim if result { score > trial }
+
+  score - trial > tie_margin
 }
