@@ -101,3 +101,11 @@ test "a motif is found quickly even if its sites are a tiny share of the windows
   planted = plant(edit rng, edit sequences, "TGACGTCATCGAGCTT", 0, 3000)
   expect discover(sequences, Options { ..quick(16), sweeps: 2 })[0].sites == planted
 }
+
+test "a long repeat in one sequence doesn't hide a motif that the others share" {
+  var rng = random.new(each(1..4))
+  var sequences = noise(edit rng, 10, 3000)
+  planted = plant(edit rng, edit sequences, "TGACGTCATCGAGCTT", 0, 3000)
+  sequences.push("CAG".repeat(40))
+  expect discover(sequences, Options { ..quick(16), sweeps: 2 })[0].sites == planted
+}
