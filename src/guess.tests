@@ -12,3 +12,13 @@ test "a guess is made around the word that's most surprising, which needn't be t
 test "no word is offered if none recurs" {
   expect enriched_words(Space(encode(["AC", "GT"], dna), 2, :letters), 3).is_empty()
 }
+
+type Letter = a | c | g | t | n
+
+test "a word is only offered if two sequences have it" (letters: List<List<Letter>>) {
+  texts = letters.map(sequence => sequence.map(letter => letter.name).join(""))
+  space = Space(encode(texts, dna), each(1, 3, 8), :pairs)
+  for word in enriched_words(space, 5) {
+    expect space.tracks.count(track => track.codes.contains(word)) >= 2
+  }
+}

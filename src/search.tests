@@ -1,3 +1,4 @@
+import random { Rng }
 import ./alphabet { dna }
 import ./dataset { encode }
 import ../tests/planted { noise }
@@ -23,4 +24,34 @@ test "a search keeps the best of its restarts, which each get their own guess an
   }
 
   expect search(dataset, Options { width: 8, restarts, sweeps }, seed)?.score == best / F64(2).ln()
+}
+
+// Writes exact copies of one random word into the first `count` sequences, and expects a search to
+// do at least as well as those sites. It has few sweeps, so it can't rely on luck.
+fn expect_word_found(edit rng: Rng, take texts: List<Text>, count: Size) {
+  var dataset = encode(texts, dna)
+  word = List.filled_by(16, _ => u8(rng.below(4)))
+  starts = List.filled_by(count, sequence => rng.between(0, texts[sequence].size - word.size))
+  for sequence, start in starts {
+    dataset.sequences[sequence][start..start + word.size].copy_from(word)
+  }
+
+  options = Options { width: word.size, sweeps: 2 }
+  space = Space(dataset, options.width, options.background)
+  var planted = Alignment(space)
+  for track, start in starts { planted.set(space, track, start) }
+
+  find = search(dataset, options, rng.next()) else panic("every sequence has room")
+  expect find.score > planted.score(space) / F64(2).ln() - 1e-6
+}
+
+test "repeats in a few sequences never hide a word that more of them share" (seed: u32) {
+  var rng = random.new(seed)
+  var texts = noise(edit rng, 12, 400)
+  for _ in 0..rng.between(1, 3) {
+    unit = noise(edit rng, 1, rng.between(1, 9))[0]
+    texts.push(unit.repeat(rng.between(20, 60)))
+  }
+
+  expect_word_found(edit rng, texts, 12)
 }
