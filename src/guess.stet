@@ -40,9 +40,9 @@ fn count_matches(a: [u8], b: [u8]) -> Int {
   matches
 }
 
-// Returns up to `count` words that recur more than the background expects, most surprising first.
-// When sites are a tiny share of the windows, a random guess seldom leads to them, but a guess
-// around one of these does.
+// Returns up to `count` words that more sequences share than the background expects, most
+// surprising first. When sites are a tiny share of the windows, a random guess seldom leads to
+// them, but a guess around one of these does.
 pub fn enriched_words(space: Space, count: Int) -> List<List<u8>> {
   window_count = space.tracks.sum(track => track.starts.size)
 
@@ -51,11 +51,13 @@ pub fn enriched_words(space: Space, count: Int) -> List<List<u8>> {
   var size = 1
   while size < space.width and base.pow(size) < window_count { size += 1 }
 
+  // A sequence has at most one site, so a repeat such as CAGCAGCAG counts as one copy of each word.
   var numbers = List<Int>()
   for track in space.tracks {
-    for start in track.starts {
-      numbers.push(to_number(middle(space, track, start, size), base))
-    }
+    var held = track.starts.map(start => to_number(middle(space, track, start, size), base))
+    held.sort_by_int(number => number)
+    held.dedup()
+    numbers.append(held)
   }
 
   numbers.sort_by_int(number => number)

@@ -27,8 +27,8 @@ test "a search keeps the best of its restarts, which each get their own guess an
 }
 
 // Writes exact copies of one random word into the first `count` sequences, and expects a search to
-// do at least as well as those sites. It has few sweeps, so it can't rely on luck.
-fn expect_word_found(edit rng: Rng, take texts: List<Text>, count: Size) {
+// report them all. It has few sweeps, so it can't rely on luck.
+fn expect_word_found(edit rng: Rng, texts: [Text], count: Size) {
   var dataset = encode(texts, dna)
   word = List.filled_by(16, _ => u8(rng.below(4)))
   starts = List.filled_by(count, sequence => rng.between(0, texts[sequence].size - word.size))
@@ -37,12 +37,12 @@ fn expect_word_found(edit rng: Rng, take texts: List<Text>, count: Size) {
   }
 
   options = Options { width: word.size, sweeps: 2 }
-  space = Space(dataset, options.width, options.background)
-  var planted = Alignment(space)
-  for track, start in starts { planted.set(space, track, start) }
-
   find = search(dataset, options, rng.next()) else panic("every sequence has room")
-  expect find.score > planted.score(space) / F64(2).ln() - 1e-6
+  for sequence, start in starts {
+    expect find.sites.has(Site { sequence, start, end: start + word.size })
+  }
+
+  expect find.score > 0.0  // So they aren't lost among chance sites.
 }
 
 test "repeats in a few sequences never hide a word that more of them share" (seed: u32) {
