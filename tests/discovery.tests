@@ -109,3 +109,10 @@ test "a long repeat in one sequence doesn't hide a motif that the others share" 
   sequences.push("CAG".repeat(40))
   expect discover(sequences, Options { ..quick(16), sweeps: 2 })[0].sites == planted
 }
+
+test "a motif is found even if few of the sequences have it" {
+  var rng = random.new(each(1..4))
+  var sequences = noise(edit rng, 2000, 40)
+  planted = plant(edit rng, edit sequences[..10], "TGACGTCATCGAGCTTAGCA", 0, 40)
+  expect discover(sequences, quick(20))[0].sites == planted
+}
