@@ -55,3 +55,9 @@ test "repeats in a few sequences never hide a word that more of them share" (see
 
   expect_word_found(edit rng, texts, 12)
 }
+
+test "a shared word is found, whatever share of the sequences lack it" (seed: u32) {
+  var rng = random.new(seed)
+  texts = noise(edit rng, each(12, 60, 400), rng.between(16, 40))
+  expect_word_found(edit rng, texts, 12)
+}
