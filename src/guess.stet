@@ -1,4 +1,4 @@
-// The sampler's first guess, which has one site in each sequence.
+// The alignments that a search starts from.
 
 import random { Rng }
 import ./alignment { Alignment }
@@ -24,6 +24,20 @@ pub fn around(space: Space, word: [u8]) -> Alignment {
     })
 
     guess.set(space, index, closest else panic("a track has at least one window"))
+  }
+
+  guess
+}
+
+// Puts a site only in the sequences that have a window whose middle is exactly `word`.
+pub fn only_at(space: Space, word: [u8]) -> Alignment {
+  require word.size <= space.width
+  claim result.windows.size == space.tracks.size
+
+  var guess = Alignment(space)
+  for index, track in space.tracks {
+    window = track.starts.find_where(start => middle(space, track, start, word.size) == word)
+    guess.set(space, index, window)
   }
 
   guess

@@ -7,6 +7,7 @@ test "a guess is made around the word that's most surprising, which needn't be t
   words = enriched_words(space, 1)
   expect words == [[1, 2, 3]]
   expect around(space, words[0]).windows == [5, 0, 8, 3]
+  expect only_at(space, words[0]).windows == [5, 0, 8, none]
 }
 
 test "no word is offered if none recurs" {

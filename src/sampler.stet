@@ -38,8 +38,16 @@ pub fn sample(space: Space, take guess: Alignment, sweeps: Int, edit rng: Rng) -
     }
   }
 
-  while improve(space, edit best, edit gains) {}
-  best
+  climb_to_peak(space, best)
+}
+
+// Climbs until no move helps.
+pub fn climb_to_peak(space: Space, take start: Alignment) -> Alignment {
+  claim if is_shared(space, start) { is_shared(space, result) }
+
+  var alignment = start, gains = List<F32>()
+  while improve(space, edit alignment, edit gains) {}
+  alignment
 }
 
 // Draws a track's site anew, from the pattern that the other sites imply.

@@ -6,7 +6,7 @@ import ./alignment { Alignment }
 import ./dataset { Dataset }
 import ./guess
 import ./options { Options }
-import ./sampler { is_shared, min_sites, sample }
+import ./sampler { climb_to_peak, is_shared, min_sites, sample }
 import ./sites { Site, has_window, is_open_site, one_per_sequence }
 import ./space { Space, are_tracks_of }
 
@@ -32,7 +32,7 @@ fn best_alignment(space: Space, options: Options, seed: u64) -> Alignment {
 
   // The other guesses are random, since a faint motif may not repeat any word exactly.
   words = guess.enriched_words(space, options.restarts.ceil_div(2))
-  results = parallel.filled_by(options.restarts, restart => {
+  sampled = parallel.filled_by(options.restarts, restart => {
     var rng = random.stream(seed, restart)
     start = match words.get(restart) {
       some(word) => guess.around(space, word)
@@ -42,7 +42,18 @@ fn best_alignment(space: Space, options: Options, seed: u64) -> Alignment {
     sample(space, start, options.sweeps, edit rng)
   })
 
+  results = sampled + parallel.map(words, word => climb_from_copies(space, word))
   results.max_by(alignment => alignment.score(space)) else panic("there's at least one restart")
+}
+
+// The sampler starts with a site in every sequence, and sheds the wrong ones slowly. If few
+// sequences have the motif, those drown it, so this starts from just the copies of a word.
+fn climb_from_copies(space: Space, word: [u8]) -> Alignment {
+  claim is_shared(space, result)
+
+  copies = guess.only_at(space, word)
+  if copies.site_count < min_sites { panic("an enriched word is in at least two sequences") }
+  climb_to_peak(space, copies)
 }
 
 pub spec fn is_searchable(dataset: Dataset, width: Int) -> Bool {

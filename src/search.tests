@@ -15,6 +15,7 @@ test "a search keeps the best of its restarts, which each get their own guess an
   for restart in 0..restarts {
     var rng = random.stream(seed, restart)
     start = if 2 * restart < restarts {
+      best = max(best, climb_to_peak(space, guess.only_at(space, words[restart])).score(space))
       guess.around(space, words[restart])
     } else {
       guess.at_random(space, edit rng)

@@ -114,5 +114,10 @@ test "a motif is found even if few of the sequences have it" {
   var rng = random.new(each(1..4))
   var sequences = noise(edit rng, 2000, 40)
   planted = plant(edit rng, edit sequences[..10], "TGACGTCATCGAGCTTAGCA", 0, 40)
-  expect discover(sequences, quick(20))[0].sites == planted
+  sites = discover(sequences, quick(20))[0].sites
+  expect sites[..10] == planted
+
+  // Among so many windows, a few resemble the motif by chance.
+  lookalikes = copies_of("TGACGTCATCGAGCTTAGCA", sequences)
+  expect sites.all(site => lookalikes.has(site))
 }
