@@ -9,6 +9,7 @@ test "the real data and each of its shuffles get the very search that the caller
     Options { width: 8 },
     Options { width: 8, trials: 4, restarts: 1, sweeps: 1000, seed: 1 },
     Options { width: 8, trials: 4, restarts: 40, sweeps: 1, seed: 2 },
+    Options { width: 8, trials: 99, restarts: 1, sweeps: 1, seed: 3 },
     Options { width: 6, trials: 4, sweeps: 3, seed: -3, motifs: 3, background: :letters },
   )
 

@@ -7,7 +7,8 @@ test "a search keeps the best of its restarts, which each get their own guess an
   (restarts, sweeps) = each((1, 400), (5, 100), (40, 1))
   seed = u64(each(0..3))
   var source = random.new(seed)
-  dataset = encode(noise(edit source, 15, 80), dna)
+  (count, length) = each((15, 80), (150, 12))  // A word's own climb tends to win in the second.
+  dataset = encode(noise(edit source, count, length), dna)
   space = Space(dataset, 8, :pairs)
   words = guess.enriched_words(space, restarts)
 

@@ -14,6 +14,15 @@ test "a planted motif convinces, and what's left once it's masked doesn't" {
   expect found.all(one => Set.of(one.shuffled_scores.map(score => score.bits())).size == 19)
 }
 
+test "more trials give a smaller p-value" {
+  var rng = random.new(1)
+  var sequences = noise(edit rng, 15, 30)
+  _ = plant(edit rng, edit sequences, "TGACGTCATC", 0, 30)
+  trials = each(1, 99, 999)
+  found = discover(sequences, Options { width: 10, trials, restarts: 1, sweeps: 1 })[0]
+  expect found.verdict == :convincing and found.p_value() == 1.0 / F64(trials + 1)
+}
+
 test "a pattern that no shuffle can destroy ties with every trial, and doesn't convince" {
   (text, background) = each(("AAAAAAAA", Background.letters), ("ACACACAC", Background.pairs))
   found = discover([text, text, text], Options { width: 8, background, sweeps: 5 })
