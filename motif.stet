@@ -6,7 +6,7 @@ pub module
 import random { Rng }
 import ./src/alphabet { hidden }
 import ./src/background
-import ./src/dataset { Dataset, encode, stands_for }
+import ./src/dataset { Dataset, encode, is_stray, stands_for }
 import ./src/options
 import ./src/search { are_sites_in, is_searchable, search }
 import ./src/significance { beats, is_fair_trial, judge, shuffled_scores }
@@ -71,6 +71,7 @@ pub fn discover(sequences: [Text], options: Options) -> List<Motif> fails BadLet
     every letter in text.bytes { options.alphabet.allows(letter) }
   }
 
+  claim if fails BadLetter(bad) { is_stray(bad, sequences, options.alphabet) }
   claim if succeeds { result.size <= options.motifs and never_overlap(result) }
   claim if succeeds {
     every motif in result {

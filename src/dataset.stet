@@ -20,6 +20,7 @@ pub fn encode(texts: [Text], alphabet: Alphabet) -> Dataset fails BadLetter {
     every letter in text.bytes { alphabet.allows(letter) }
   }
 
+  claim if fails BadLetter(bad) { is_stray(bad, texts, alphabet) }
   claim if succeeds { stands_for(result, texts, alphabet) }
   claim if succeeds {
     every sequence, codes in result.sequences {
@@ -40,6 +41,13 @@ pub fn encode(texts: [Text], alphabet: Alphabet) -> Dataset fails BadLetter {
   }
 
   Dataset { symbol_count: alphabet.symbols.size, sequences }
+}
+
+// Whether the texts have a letter at this place, and the alphabet doesn't allow it.
+pub spec fn is_stray(bad: BadLetter, texts: [Text], alphabet: Alphabet) -> Bool {
+  texts.get(bad.sequence) is some(text)
+    and text.get(bad.position) is some(letter)
+    and not alphabet.allows(letter)
 }
 
 // Whether the dataset is these texts, apart from the positions that are hidden.
