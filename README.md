@@ -2,7 +2,7 @@
 
 A Stet package that finds an unknown short pattern that recurs imperfectly across many sequences, and says whether to believe it.
 
-It guesses one site in each sequence. Then it repeatedly sets a sequence aside, and redraws its site, or no site, from the pattern that the others imply (Gibbs sampling). It runs the same search on shuffled copies of the input, to see what chance alone can score. Then it masks the sites, and looks for the next motif.
+It guesses one site in each sequence. Then it repeatedly sets a sequence aside, and redraws its site, or no site, from the pattern that the others imply (Gibbs sampling). It also tries just the sequences that share an unusually common word, in case few have the motif. It runs the same search on shuffled copies of the input, to see what chance alone can score. Then it masks the sites, and looks for the next motif.
 
 ## Using it
 
@@ -47,7 +47,7 @@ sequence 6 at 11
 | `motifs` | 1 | How many to look for. You get fewer only once no two sequences have room for a site |
 | `alphabet` | `motif.dna` | Or `motif.rna`, `motif.protein`, or your own, as in `motif.Alphabet.new("01", unknown: "?")` |
 | `background` | `:pairs` | `:pairs` expects each letter to depend on the one before, and its shuffles keep adjacent pairs. `:letters` models and keeps only the composition |
-| `trials` | 19 | How many shuffles a motif has to beat. Noise beats them all once in `trials + 1` times, so use 99 for p = 0.01 |
+| `trials` | 19 | How many shuffles a motif has to beat. Noise beats them all at most once in `trials + 1` times, so use 99 for p = 0.01 |
 | `restarts`, `sweeps` | 5, 100 | How many guesses each search starts from, and how often each site is then redrawn. Raise them for a faint motif |
 | `seed` | 0 | The same seed gives the same answer |
 
@@ -60,7 +60,14 @@ sequence 6 at 11
 | `shuffled_scores`, `p_value()` | Each trial's best score, and the estimated chance that noise scores as well as the motif |
 | `verdict` | `:convincing` if it beat every trial, and otherwise `:unconvincing`. Here and in `p_value()`, scores within a millionth of a bit are a tie |
 
-Pass bare letters, with no FASTA headers, gaps or line breaks. Any letter outside the alphabet makes `discover` fail with a `BadLetter` that says where it is. The built-in alphabets ignore case, and accept ambiguous letters such as N, which no site covers. Only the given strand is searched. Remove duplicate sequences first, since all that they share looks like a motif.
+Pass bare letters, with no FASTA headers, gaps or line breaks. Any letter outside the alphabet makes `discover` fail with a `BadLetter` that says where it is. The built-in alphabets ignore case, and accept ambiguous letters such as N, which no site covers.
+
+These can mislead you:
+
+- **Duplicates.** Remove them first, since all that they share looks like a motif.
+- **Strands.** Only the given strand is searched, so a motif that lies on both can be reported as a blend of itself and its reverse complement.
+- **Short peptides.** Use `background: :letters` for proteins of under about 20 letters. Few other orders keep their pairs, so the shuffles still hold the motif, and even a clear one can be unconvincing.
+- **A short motif in long sequences.** It can be missed however many copies it has, if chance also puts it in a good share of the sequences, as with 6 letters of DNA in 1,000. Trim the sequences.
 
 Time grows with the letters, the width, and each of `motifs`, `trials`, `restarts` and `sweeps`. With the defaults on four cores, a DNA motif of width 12 takes 0.5 s in 100 sequences of 500 letters, 5 s in 1,000 and 35 s in 5,000 (bench/main.stet).
 
@@ -69,7 +76,7 @@ Time grows with the letters, the width, and each of `motifs`, `trials`, `restart
 For every call of `discover` that ends without a panic:
 
 - Each column's counts add up to the number of sites, and are the counts of the letters that your sequences have at those sites. The consensus has each column's commonest symbol, or the alphabet's first in a tie.
-- Each site has the width that you asked for and lies wholly inside its sequence. A motif has at least two sites, and at most one in a sequence.
+- Each site has the width that you asked for and lies wholly inside its sequence. A motif has at least two sites, and at most one in a sequence. The first of those rests on a check at run time, that each word that a search starts from is in two sequences.
 - No site overlaps a site of an earlier motif.
 - You get as many motifs as you asked for, unless fewer than two sequences still have room. Room is `width` symbols in a row, with no ambiguous letter or reported site among them.
 - A motif and each of its trials come from the same search, with exactly your options. The motif's search gets your sequences with just the ambiguous letters and the earlier motifs' sites hidden. A trial's gets the same hidden positions, and as many of each symbol in each sequence. That the shuffles and the searches' seeds are picked at random is only tested.
@@ -80,10 +87,10 @@ For every call of `discover` that ends without a panic:
 
 ## What's only tested
 
-- Planted motifs are found. It's a random search, so it can miss a faint motif, and can take a chance resemblance for a site.
+- Planted motifs are found, even beside long repeats or when few sequences have them. It's a random search, so it can miss a faint motif, and can take a chance resemblance for a site.
 - A search makes every restart and sweep that you ask for, and keeps its best result.
 - Scores agree with one worked out by hand and with a plain model, and `p_value()` agrees with the scores, ties included. The sampler visits each alignment as often as its score says it should.
 - Shuffles mix each stretch by itself and all the way along, keep adjacent pairs under `:pairs`, and give each allowed order equally often.
-- Noise ranks evenly among its shuffles, so it seldom convinces. With the default options it did in 17 of 300 runs, where 15 are expected (test/noise.sh).
+- Noise ranks evenly among its shuffles, so it seldom convinces. With the default options it did in 18 of 300 runs, where 15 are expected (test/noise.sh).
 - A seed repeats its answer, on one core or on four.
 - The search ends, and doesn't panic, with alphabets of 1 to 128 symbols. Indexes and sums that aren't proved safe are checked at run time.

@@ -12,7 +12,7 @@ pub data Options {
   alphabet: Alphabet = dna,
   // What counts as no surprise, and so what a shuffle keeps.
   background: Background = :pairs,
-  // How many shuffles each motif has to beat. Noise beats them all once in `trials + 1` times.
+  // How many shuffles a motif has to beat. Noise beats them all at most once in `trials + 1` times.
   trials: Positive = 19,
   // How many fresh guesses each search starts from.
   restarts: Positive = 5,

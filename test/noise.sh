@@ -8,7 +8,7 @@ stet build noise/main.stet -o "$work/noise"
 STET_CORES=4 "$work/noise" 300 > "$work/several"
 
 # In a fair comparison, each rank from 0 to 19 is equally likely. The limits are three standard
-# deviations. The mean is the sharper test: trials of only 10 sweeps bring it down to 5.8.
+# deviations. The mean is the sharper test: trials of only 10 sweeps bring it down to 6.6.
 awk '
   { total += $1; convincing += ($2 == "convincing") }
   END {
