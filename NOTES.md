@@ -2,11 +2,7 @@
 
 ## Open questions
 - **Should DNA be searched on both strands?** The spec speaks only of sequences and symbols, so each sequence is read as it's written. A motif that lies on both strands can then come out as a convincing blend of the two.
-- **Should the package choose a motif's width?** The spec doesn't say. The caller gives it.
-- **How many of the shuffled trials does a motif have to beat?** "No better than the shuffled trials" is read strictly: it has to beat all of them, and a tie isn't a win.
 - **Should proteins be shuffled by `:letters` by default?** The spec doesn't say how to shuffle, and the default is `:pairs` for every alphabet. That hardly changes a short peptide, so a clear motif in 9-letter peptides is unconvincing. With `:letters` it convinces, but so can mere runs of one letter.
-- **Should duplicate sequences count once?** Each counts, so one duplicate among 20 random sequences convinces about half of the time at width 12. Dropping exact duplicates would still leave near ones.
-- **Should a short motif be found in long sequences?** The score is that of the best set of sites, which is low if chance often spells the motif too. So 100 copies of a 6-letter word in 300 sequences of 1,000 are missed. Finding them would take a score that sums over all the places where a site could be.
 
 ## Rules that must always hold
 1. Each column's counts add up to the number of reported sites.
@@ -20,6 +16,7 @@
 9. I get fewer motifs than I asked for only when fewer than two sequences have room for another site.
 
 ## Other rules
+- Duplicate sequences each count.
 - If only two sequences have room for a site, both get one.
 - Motifs are returned in the order that they were found, and their sites in the order of the sequences. Positions count from 0.
 - An unconvincing motif is returned and masked like any other, and the search goes on.
