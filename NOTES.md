@@ -2,7 +2,6 @@
 
 ## Open questions
 - **Should DNA be searched on both strands?** The spec speaks only of sequences and symbols, so each sequence is read as it's written. A motif that lies on both strands can then come out as a convincing blend of the two.
-- **Should proteins be shuffled by `:letters` by default?** The spec doesn't say how to shuffle, and the default is `:pairs` for every alphabet. That hardly changes a short peptide, so a clear motif in 9-letter peptides is unconvincing. With `:letters` it convinces, but so can mere runs of one letter.
 
 ## Rules that must always hold
 1. Each column's counts add up to the number of reported sites.
@@ -10,10 +9,11 @@
 3. Every site lies wholly inside its sequence, and a motif has at most one site in each sequence.
 4. A site never overlaps a site of an earlier motif.
 5. A motif that scores no better than one of its shuffled trials is labeled unconvincing. A lead that only rounding made is no better.
-6. The comparison is fair: shuffled data has my data's composition and gaps, and is searched just as hard, so noise seldom convinces.
+6. The comparison is fair: shuffled data has my data's composition and gaps, and is searched with the same background as mine and just as hard, so noise seldom convinces.
 7. The same sequences, options and seed give the same answer.
 8. A motif has at least two sites, since one isn't a shared pattern.
 9. I get fewer motifs than I asked for only when fewer than two sequences have room for another site.
+10. Leaving the background out gives exactly the answer that naming my alphabet's default gives.
 
 ## Other rules
 - Duplicate sequences each count.

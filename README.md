@@ -46,10 +46,12 @@ sequence 6 at 11
 | `width` | | How many symbols a site has |
 | `motifs` | 1 | How many to look for. You get fewer only once no two sequences have room for a site |
 | `alphabet` | `motif.dna` | Or `motif.rna`, `motif.protein`, or your own, as in `motif.Alphabet.new("01", unknown: "?")` |
-| `background` | `:pairs` | `:pairs` expects each letter to depend on the one before, and its shuffles keep adjacent pairs. `:letters` models and keeps only the composition |
+| `background` | `:letters` for `motif.protein`, and otherwise `:pairs` | `:pairs` expects each letter to depend on the one before, and its shuffles keep adjacent pairs. `:letters` models and keeps only the composition |
 | `trials` | 19 | How many shuffles a motif has to beat. Noise beats them all at most once in `trials + 1` times, so use 99 for p = 0.01 |
 | `restarts`, `sweeps` | 5, 100 | How many guesses each search starts from, and how often each site is then redrawn. Raise them for a faint motif |
 | `seed` | 0 | The same seed gives the same answer |
+
+A background that you name always wins. If you name none, it follows the alphabet, even when you copy the options with another one. An alphabet of your own gets `:pairs`, even if it has the same letters as `motif.protein`.
 
 | A `Motif` has | What it is |
 |-|-|
@@ -66,7 +68,8 @@ These can mislead you:
 
 - **Duplicates.** Remove them first, since all that they share looks like a motif.
 - **Strands.** Only the given strand is searched, so a motif that lies on both can be reported as a blend of itself and its reverse complement.
-- **Short peptides.** Use `background: :letters` for proteins of under about 20 letters. Few other orders keep their pairs, so the shuffles still hold the motif, and even a clear one can be unconvincing.
+- **Runs of one letter.** Under `:letters`, which is the default for proteins, mere runs such as QQQQQQ can convince. Name `:pairs` to allow for them.
+- **Short peptides under `:pairs`.** Below about 20 letters, few other orders keep their pairs. So the shuffles still hold the motif, and even a clear one can be unconvincing.
 - **A short motif in long sequences.** It can be missed however many copies it has, if chance also puts it in a good share of the sequences, as with 6 letters of DNA in 1,000. Trim the sequences.
 
 Time grows with the letters, the width, and each of `motifs`, `trials`, `restarts` and `sweeps`. With the defaults on four cores, a DNA motif of width 12 takes 0.5 s in 100 sequences of 500 letters, 5 s in 1,000 and 35 s in 5,000 (bench/main.stet).
@@ -88,6 +91,7 @@ For every call of `discover` that ends without a panic:
 ## What's only tested
 
 - Planted motifs are found, even beside long repeats or when few sequences have them. It's a random search, so it can miss a faint motif, and can take a chance resemblance for a site.
+- Naming no background gives exactly the answer of naming your alphabet's default. With it, a word that short peptides all share convinces.
 - A search makes every restart and sweep that you ask for, and keeps its best result.
 - Scores agree with one worked out by hand and with a plain model, and `p_value()` agrees with the scores, ties included. The sampler visits each alignment as often as its score says it should.
 - Shuffles mix each stretch by itself and all the way along, keep adjacent pairs under `:pairs`, and give each allowed order equally often.

@@ -11,6 +11,7 @@ test "the real data and each of its shuffles get the very search that the caller
     Options { width: 8, trials: 4, restarts: 40, sweeps: 1, seed: 2 },
     Options { width: 8, trials: 99, restarts: 1, sweeps: 1, seed: 3 },
     Options { width: 6, trials: 4, sweeps: 3, seed: -3, motifs: 3, background: :letters },
+    Options { width: 6, trials: 4, sweeps: 3, seed: 4, motifs: 2, alphabet: protein },
   )
 
   var source = random.new(1)
@@ -18,14 +19,14 @@ test "the real data and each of its shuffles get the very search that the caller
   found = discover(sequences, asked)
   expect found.size == asked.motifs
 
-  var remaining = encode(sequences, dna), seeds = random.new(asked.seed)
+  var remaining = encode(sequences, asked.alphabet), seeds = random.new(asked.seed)
   for motif in found {
     expect search(remaining, asked, seeds.next())?.score == motif.score
 
     trials_seed = seeds.next()
     for trial in 0..asked.trials {
       var rng = random.stream(trials_seed, trial)
-      control = shuffled(remaining, asked.background, edit rng)
+      control = shuffled(remaining, options.background_for(asked), edit rng)
       expect search(control, asked, rng.next())?.score == motif.shuffled_scores[trial]
     }
 

@@ -1,4 +1,4 @@
-import ./alphabet { Alphabet, dna }
+import ./alphabet { Alphabet, dna, protein }
 import ./background { Background }
 import ./sites { Width }
 
@@ -10,8 +10,9 @@ pub data Options {
   // How many motifs to look for.
   motifs: Positive = 1,
   alphabet: Alphabet = dna,
-  // What counts as no surprise, and so what a shuffle keeps.
-  background: Background = :pairs,
+  // What counts as no surprise, and so what a shuffle keeps. If you name none, it's `:letters` for
+  // the built-in protein alphabet, and `:pairs` for any other.
+  background: Background? = none,
   // How many shuffles a motif has to beat. Noise beats them all at most once in `trials + 1` times.
   trials: Positive = 19,
   // How many fresh guesses each search starts from.
@@ -20,4 +21,10 @@ pub data Options {
   sweeps: Positive = 100,
   // The same seed gives the same answer.
   seed: Int = 0,
+}
+
+// Few other orders keep a short peptide's pairs, so under `:pairs` its shuffles would still hold
+// the motif.
+pub fn background_for(options: Options) -> Background {
+  options.background else if options.alphabet == protein { :letters } else { :pairs }
 }

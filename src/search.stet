@@ -5,7 +5,7 @@ import random
 import ./alignment { Alignment }
 import ./dataset { Dataset }
 import ./guess
-import ./options { Options }
+import ./options { Options, background_for }
 import ./sampler { climb_to_peak, is_shared, min_sites, sample }
 import ./sites { Site, has_window, is_open_site, one_per_sequence }
 import ./space { Space, are_tracks_of }
@@ -20,7 +20,7 @@ pub fn search(dataset: Dataset, options: Options, seed: u64) -> Find? {
   claim if result is some(find) { are_sites_in(dataset, options.width, find.sites) }
   claim if result is some(find) { find.sites.size >= min_sites }
 
-  space = Space(dataset, options.width, options.background)
+  space = Space(dataset, options.width, background_for(options))
   if space.tracks.size < min_sites { return none }
 
   best = best_alignment(space, options, seed)

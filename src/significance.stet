@@ -3,7 +3,7 @@
 import parallel
 import random
 import ./dataset { Dataset }
-import ./options { Options }
+import ./options { Options, background_for }
 import ./search { search }
 import ./shuffle { is_shuffle_of, shuffled }
 
@@ -22,7 +22,7 @@ fn trial_score(dataset: Dataset, options: Options, seed: u64, trial: Int) -> F64
   claim is_fair_trial(result, dataset, options)
 
   var rng = random.stream(seed, trial)
-  control = shuffled(dataset, options.background, edit rng)
+  control = shuffled(dataset, background_for(options), edit rng)
   find = search(control, options, rng.next()) else panic("a shuffle keeps every window")
   find.score
 }

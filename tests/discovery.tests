@@ -46,7 +46,8 @@ test "a motif is found in proteins" {
   var rng = random.new(1)
   var sequences = noise(edit rng, 12, 50, motif.protein.symbols)
   planted = plant(edit rng, edit sequences[..10], "GPSGCGKT", 0, 50, motif.protein.symbols)
-  found = discover(sequences, Options { ..quick(8), alphabet: motif.protein })
+  background = each(motif.Background.all)
+  found = discover(sequences, Options { ..quick(8), alphabet: motif.protein, background })
   expect found[0].consensus() == "GPSGCGKT"
 
   // By chance, NQCGCMKQ agrees with planted copies in five of its eight columns.
