@@ -83,6 +83,7 @@ For every call of `discover` that ends without a panic:
 - No site overlaps a site of an earlier motif.
 - You get as many motifs as you asked for, unless fewer than two sequences still have room. Room is `width` symbols in a row, with no ambiguous letter or reported site among them.
 - A motif and each of its trials come from the same search, with exactly your options. The motif's search gets your sequences with just the ambiguous letters and the earlier motifs' sites hidden. A trial's gets the same hidden positions, and as many of each symbol in each sequence. That the shuffles and the searches' seeds are picked at random is only tested.
+- Each of those searches fits its model with the background that you named, or else your alphabet's default, and each trial asks for that same kind of shuffle. What the model and the shuffle then do with it is only tested.
 - A motif has one shuffled score for each trial, and is labeled convincing exactly when its score is above them all by more than a millionth of a bit. That the scores themselves are right is only tested.
 - The call fails exactly when a sequence has a letter that the alphabet doesn't allow, and its `BadLetter` points at such a letter.
 

@@ -40,6 +40,9 @@ pub fn Alphabet.new(symbols: Str, unknown: Str = "") -> Alphabet fails BadAlphab
   claim succeeds == (symbols.size >= 1 and are_distinct_ascii(symbols.bytes + unknown.bytes))
   claim if succeeds { result.symbols == symbols and result.unknown == unknown }
 
+  // So it never takes the built-in protein alphabet's default background, whatever its letters.
+  claim if succeeds { result != protein }
+
   if symbols.is_empty() { fail :no_symbols }
   letters = concat([symbols, unknown])
   if not letters.is_ascii() { fail :not_ascii }

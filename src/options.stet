@@ -26,5 +26,8 @@ pub data Options {
 // Few other orders keep a short peptide's pairs, so under `:pairs` its shuffles would still hold
 // the motif.
 pub fn background_for(options: Options) -> Background {
+  claim if options.background is some(named) { result == named }
+  claim if options.background is none { (result is :letters) == (options.alphabet == protein) }
+
   options.background else if options.alphabet == protein { :letters } else { :pairs }
 }

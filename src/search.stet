@@ -3,6 +3,7 @@
 import parallel
 import random
 import ./alignment { Alignment }
+import ./background { fit }
 import ./dataset { Dataset }
 import ./guess
 import ./options { Options, background_for }
@@ -19,6 +20,7 @@ pub fn search(dataset: Dataset, options: Options, seed: u64) -> Find? {
   claim (result is not none) == is_searchable(dataset, options.width)
   claim if result is some(find) { are_sites_in(dataset, options.width, find.sites) }
   claim if result is some(find) { find.sites.size >= min_sites }
+  claim before fit(_, background) { background == background_for(options) }
 
   space = Space(dataset, options.width, background_for(options))
   if space.tracks.size < min_sites { return none }

@@ -20,6 +20,7 @@ pub fn shuffled_scores(dataset: Dataset, options: Options, seed: u64) -> List<F6
 
 fn trial_score(dataset: Dataset, options: Options, seed: u64, trial: Int) -> F64 {
   claim is_fair_trial(result, dataset, options)
+  claim before shuffled(_, background, _) { background == background_for(options) }
 
   var rng = random.stream(seed, trial)
   control = shuffled(dataset, background_for(options), edit rng)
