@@ -63,3 +63,8 @@ test "a shared word is found, whatever share of the sequences lack it" (seed: u3
   texts = noise(edit rng, each(12, 60, 400), rng.between(16, 40))
   expect_word_found(edit rng, texts, 12)
 }
+
+test "a climb from a word that only one sequence has still ends with two sites" {
+  space = Space(encode(["AAAAAAAA", "CGTCGATC"], dna), 4, :pairs)
+  expect climb_from_copies(space, [0, 0]).site_count == 2
+}

@@ -80,6 +80,12 @@ test "a tie in the consensus goes to the alphabet's first symbol" {
     == "bb"
 }
 
+test "two sequences that share nothing get a site each, and don't convince" {
+  found = discover(["AAAAAAAA", "CGTCGATC"], Options { width: 4 })
+  expect found.size == 1 and found[0].sites.map(site => site.sequence) == [0, 1]
+  expect found[0].verdict == :unconvincing
+}
+
 test "nothing is found unless two sequences have room for a site" {
   expect discover([], quick(4)).is_empty()
   expect discover(["ACGTACGT", "ACG"], quick(4)).is_empty()
