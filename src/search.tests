@@ -68,3 +68,12 @@ test "a climb from a word that only one sequence has still ends with two sites" 
   space = Space(encode(["AAAAAAAA", "CGTCGATC"], dna), 4, :pairs)
   expect climb_from_copies(space, [0, 0]).site_count == 2
 }
+
+// The proof of this says nothing of a climb that panics.
+test "a climb ends with at least two sites, whatever word it starts from" (seed: u32) {
+  var rng = random.new(seed)
+  texts = noise(edit rng, rng.between(2, 6), rng.between(4, 12))
+  space = Space(encode(texts, dna), 4, :pairs)
+  word = List.filled_by(rng.between(1, 4), _ => u8(rng.below(4)))
+  expect climb_from_copies(space, word).site_count >= 2
+}
