@@ -79,7 +79,7 @@ Time grows with the letters, the width, and each of `motifs`, `trials`, `restart
 For every call of `discover` that ends without a panic:
 
 - Each column's counts add up to the number of sites, and are the counts of the letters that your sequences have at those sites. The consensus has each column's commonest symbol, or the alphabet's first in a tie.
-- Each site has the width that you asked for and lies wholly inside its sequence. A motif has at least two sites, and at most one in a sequence. The first of those rests on a check at run time, that each word that a search starts from is in two sequences.
+- Each site has the width that you asked for and lies wholly inside its sequence. A motif has at least two sites, and at most one in a sequence.
 - No site overlaps a site of an earlier motif.
 - You get as many motifs as you asked for, unless fewer than two sequences still have room. Room is `width` symbols in a row, with no ambiguous letter or reported site among them.
 - A motif and each of its trials come from the same search, with exactly your options. The motif's search gets your sequences with just the ambiguous letters and the earlier motifs' sites hidden. A trial's gets the same hidden positions, and as many of each symbol in each sequence. That the shuffles and the searches' seeds are picked at random is only tested.

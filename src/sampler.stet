@@ -13,6 +13,11 @@ pub spec fn is_shared(space: Space, alignment: Alignment) -> Bool {
   alignment.windows.size == space.tracks.size and alignment.site_count >= min_sites
 }
 
+// Whether an alignment is of this space's tracks, and there are enough of them to share a motif.
+spec fn can_be_shared(space: Space, alignment: Alignment) -> Bool {
+  alignment.windows.size == space.tracks.size and space.tracks.size >= min_sites
+}
+
 // How often the sampler stops to see which peak it's near.
 const sweeps_per_climb = 10
 
@@ -41,9 +46,9 @@ pub fn sample(space: Space, take guess: Alignment, sweeps: Int, edit rng: Rng) -
   climb_to_peak(space, best)
 }
 
-// Climbs until no move helps.
+// Climbs until no move helps. A start with too few sites gains some on the first step.
 pub fn climb_to_peak(space: Space, take start: Alignment) -> Alignment {
-  claim if is_shared(space, start) { is_shared(space, result) }
+  claim if can_be_shared(space, start) { is_shared(space, result) }
 
   var alignment = start, gains = List<F32>()
   while improve(space, edit alignment, edit gains) {}
@@ -101,10 +106,16 @@ fn climb(space: Space, take start: Alignment, edit gains: List<F32>) -> Alignmen
 // Makes the best move for each track, or if that's no help, for all of them together. Returns
 // whether the score rose.
 fn improve(space: Space, edit alignment: Alignment, edit gains: List<F32>) -> Bool {
-  claim if is_shared(space, old alignment) { is_shared(space, alignment) }
+  claim if can_be_shared(space, old alignment) { is_shared(space, alignment) }
 
   to_beat = alignment.score(space) + least_gain
   for track in 0..space.tracks.size {
+    // Until there are enough sites, each track has to take one.
+    invariant if can_be_shared(space, old alignment) {
+      alignment.site_count >= min_sites
+        or every earlier in 0..track { alignment.windows[earlier] is not none }
+    }
+
     choose_site(space, edit alignment, track, edit gains, (edit choices) => find_largest(choices))
   }
 
@@ -116,20 +127,20 @@ fn improve(space: Space, edit alignment: Alignment, edit gains: List<F32>) -> Bo
 // The sites can settle on a motif's edge, all off by the same amount, and no move of a single site
 // can mend that. So this tries sliding them all.
 fn best_shift(space: Space, alignment: Alignment) -> Alignment {
-  claim is_shared(space, result)
+  claim if is_shared(space, alignment) { is_shared(space, result) }
 
-  var candidates = [0, -1, 1, -2, 2].map(offset => shifted(space, alignment, offset))
-  candidates.retain(candidate => candidate.site_count >= min_sites)
+  var best = copy alignment
+  for offset in [-1, 1, -2, 2] {
+    moved = shifted(space, alignment, offset)
+    if moved.site_count >= min_sites and moved.score(space) > best.score(space) { best = moved }
+  }
 
-  // So the sampler never reaches this panic.
-  prove if is_shared(space, alignment) { not candidates.is_empty() }
-  candidates.max_by(candidate => candidate.score(space)) else panic("a shift by 0 keeps every site")
+  best
 }
 
 // A site is dropped if it would leave its sequence or meet a hidden position.
 fn shifted(space: Space, alignment: Alignment, offset: Int) -> Alignment {
   claim result.windows.size == space.tracks.size
-  claim if offset == 0 and is_shared(space, alignment) { result.windows == alignment.windows }
 
   var moved = Alignment(space)
   for track, choice in alignment.windows {

@@ -51,11 +51,9 @@ fn best_alignment(space: Space, options: Options, seed: u64) -> Alignment {
 // The sampler starts with a site in every sequence, and sheds the wrong ones slowly. If few
 // sequences have the motif, those drown it, so this starts from just the copies of a word.
 fn climb_from_copies(space: Space, word: [u8]) -> Alignment {
-  claim is_shared(space, result)
+  claim if space.tracks.size >= min_sites { is_shared(space, result) }
 
-  copies = guess.only_at(space, word)
-  if copies.site_count < min_sites { panic("an enriched word is in at least two sequences") }
-  climb_to_peak(space, copies)
+  climb_to_peak(space, guess.only_at(space, word))
 }
 
 pub spec fn is_searchable(dataset: Dataset, width: Int) -> Bool {
