@@ -129,10 +129,11 @@ fn improve(space: Space, edit alignment: Alignment, edit gains: List<F32>) -> Bo
 fn best_shift(space: Space, alignment: Alignment) -> Alignment {
   claim if is_shared(space, alignment) { is_shared(space, result) }
 
-  var best = copy alignment
+  var best = copy alignment, best_score = alignment.score(space)
   for offset in [-1, 1, -2, 2] {
     moved = shifted(space, alignment, offset)
-    if moved.site_count >= min_sites and moved.score(space) > best.score(space) { best = moved }
+    score = moved.score(space)
+    if moved.site_count >= min_sites and score > best_score { (best, best_score) = (moved, score) }
   }
 
   best
