@@ -1,19 +1,20 @@
 # Notes
 
 ## Open questions
-- **Should DNA be searched on both strands?** The spec speaks only of sequences and symbols, so each sequence is read as it's written. A motif that lies on both strands can then come out as a convincing blend of the two.
+None.
 
 ## Rules that must always hold
 1. Each column's counts add up to the number of reported sites.
-2. The counts are of the symbols that I find when I look up the reported sites in my sequences.
-3. Every site lies wholly inside its sequence, and a motif has at most one site in each sequence.
-4. A site never overlaps a site of an earlier motif.
+2. The counts are of the letters that I find at the reported sites in my sequences, read on the reported strands. Those letters are the motif's words.
+3. Every site lies wholly inside its sequence, and a motif has at most one site in each sequence, on the two strands together.
+4. A site never overlaps a site of an earlier motif, whichever strands they're on.
 5. A motif that scores no better than one of its shuffled trials is labeled unconvincing. A lead that only rounding made is no better.
-6. The comparison is fair: shuffled data has my data's composition and gaps, and is searched with the same background as mine and just as hard, so noise seldom convinces.
+6. The comparison is fair: shuffled data has my data's composition and gaps, and is searched with the same background and strands as mine and just as hard, so noise seldom convinces.
 7. The same sequences, options and seed give the same answer.
 8. A motif has at least two sites, since one isn't a shared pattern.
 9. I get fewer motifs than I asked for only when fewer than two sequences have room for another site.
 10. Leaving the background out gives exactly the answer that naming my alphabet's default gives.
+11. With both strands, turning any of my sequences round changes nothing but where their sites are said to lie, and on which strand. A sequence that reads the same on both strands, taking all ambiguous letters as alike, may keep its sites where they were.
 
 ## Other rules
 - Duplicate sequences each count.
@@ -24,3 +25,10 @@
 - For each motif, the background is fitted to what's still unmasked, and that's what is shuffled. Masked and unknown positions stay in place, and each stretch between them is shuffled by itself.
 - A tie in the consensus goes to the symbol that's first in the alphabet.
 - A caller's own alphabet is ASCII, has no letter twice, and tells upper case from lower.
+- An alphabet's partners are one for each symbol, in the symbols' order, and are mutual. A symbol may be its own. Any other list, even an empty one, makes a bad alphabet.
+- Asking for `:both` with an alphabet that has no partners fails before any sequence is read.
+- A site's start and end count along the sequence as it was written, on either strand. A site whose letters read the same on both strands is forward.
+- An ambiguous letter or an earlier motif's site blocks its positions on both strands.
+- Of the two ways round that a motif can be written, the one reported has the consensus that's first in the alphabet's order. If the two are the same, it's the way that the search found.
+- With `:both`, the background is fitted to the unmasked sequences and their reverse complements together, and each site is picked from twice as many places, even if it reads the same on both strands.
+- With `:both`, a motif scores the same both ways round. Under `:pairs`, a word's chance depends a little on the end that it's read from, even after that fit. So the background gives a word the mean of its own chance and its reverse complement's. These means still add up to 1 over all words.
