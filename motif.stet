@@ -31,7 +31,7 @@ pub type Site = sites.Site
 // Either `:convincing` or `:unconvincing`.
 pub type Verdict = significance.Verdict
 
-// Use one of the three below, or make your own with `Alphabet.new(symbols, unknown)`.
+// Use one of the three below, or make your own with `Alphabet.new(symbols, unknown, partners)`.
 pub type Alphabet = alphabet.Alphabet
 
 pub const dna: Alphabet = alphabet.dna

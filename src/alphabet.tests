@@ -26,3 +26,24 @@ expect Alphabet("aé") fails :not_ascii
 expect Alphabet("ab", unknown: "é") fails :not_ascii
 expect Alphabet("aba") fails :repeated('a')
 expect Alphabet("ab", unknown: "b") fails :repeated('b')
+
+fn other_strand(alphabet: Alphabet, text: Str) -> Text? {
+  codes = text.bytes.filter_map(letter => code_of(alphabet, letter))
+  turned = (try partners_of(alphabet)).reverse_complement(codes)
+  turned.map(code => if code == hidden { '?' } else { alphabet.symbols[code] }).utf8_lossy()
+}
+
+expect other_strand(dna, "AACGNt") == "A?CGTT"
+expect other_strand(rna, "AACGNu") == "A?CGUU"
+expect other_strand(Alphabet("ACGTm1", partners: "TGCA1m"), "TTm1GA") == "TCm1AA"
+expect other_strand(Alphabet("ABC", partners: "BAC"), "AACB") == "ACBB"
+expect partners_of(protein) is none and partners_of(Alphabet("ACGT")) is none
+
+expect Alphabet("ABC", partners: "") fails :wrong_partner_count
+expect Alphabet("ABC", partners: "BA") fails :wrong_partner_count
+expect Alphabet("ABC", partners: "BACC") fails :wrong_partner_count
+expect Alphabet("ABC", partners: "BAD") fails :stray_partner('D')
+expect Alphabet("ABC", unknown: "D", partners: "BAD") fails :stray_partner('D')
+expect Alphabet("ABC", partners: "Bé") fails :not_ascii
+expect Alphabet("ABC", partners: "BCA") fails :one_way_partner('A')
+expect Alphabet("ABC", partners: "BAA") fails :one_way_partner('C')
