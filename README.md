@@ -56,7 +56,8 @@ A background that you name always wins. If you name none, it follows the alphabe
 | A `Motif` has | What it is |
 |-|-|
 | `sites` | Each is `sequences[site.sequence][site.start..site.end]`. A sequence has one or none |
-| `counts`, `symbols` | `counts[column][i]` is how many sites have `symbols[i]` in that column |
+| `words` | Each site's letters, spelled in the alphabet's symbols, in the sites' order |
+| `counts`, `symbols` | `counts[column][i]` is how many words have `symbols[i]` in that column |
 | `consensus()` | Each column's commonest symbol |
 | `score` | The log odds of these sites against no sites at all, in bits |
 | `shuffled_scores`, `p_value()` | Each trial's best score, and the estimated chance that noise scores as well as the motif |

@@ -4,7 +4,7 @@
 pub module
 
 import random { Rng }
-import ./src/alphabet { hidden }
+import ./src/alphabet { hidden, spell }
 import ./src/background
 import ./src/dataset { Dataset, encode, is_stray, stands_for }
 import ./src/options
@@ -12,7 +12,7 @@ import ./src/search { are_sites_in, is_searchable, search }
 import ./src/significance { beats, is_fair_trial, judge, shuffled_scores }
 import ./src/sites {
   are_masked, count_column, cover, has_window, is_column_count, is_open_site, mask,
-  one_per_sequence,
+  one_per_sequence, word_at,
 }
 
 // What to look for, and how hard. Only `width` has no default.
@@ -48,6 +48,8 @@ pub type Motif {
   pub readonly counts: List<List<Int>>,
   // At most one for each sequence, in the sequences' order.
   pub readonly sites: List<Site>,
+  // Each site's letters, spelled in the alphabet's symbols, in the sites' order.
+  pub readonly words: List<Text>,
   // How much likelier these sites are than no sites at all, in bits. It can be negative.
   pub readonly score: F64,
   // The best score that the same search found in each shuffle of the same masked sequences.
@@ -127,6 +129,7 @@ fn next_motif(remaining: Dataset, options: Options, edit rng: Rng) -> Motif? {
   Motif {
     symbols: options.alphabet.symbols,
     counts: List.filled_by(options.width, column => count_column(remaining, find.sites, column)),
+    words: find.sites.map(site => spell(options.alphabet, word_at(remaining, site))),
     sites: find.sites,
     score: find.score,
     verdict: judge(find.score, trials),

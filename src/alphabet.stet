@@ -136,6 +136,16 @@ pub fn code_of(alphabet: Alphabet, letter: u8) -> u8? {
   if alphabet.unknown.bytes.has(alphabet.normalized(letter)) { hidden } else { none }
 }
 
+// Writes out codes, none of which may be hidden.
+pub fn spell(alphabet: Alphabet, codes: [u8]) -> Text {
+  claim result.size == codes.size
+    and every at, code in codes { result[at] == alphabet.symbols[code] }
+
+  var text = ""
+  for code in codes { text.push(alphabet.symbols[code]) }
+  text
+}
+
 pub fn partners_of(alphabet: Alphabet) -> Partners? { alphabet.partners }
 
 // A hidden position is hidden on both strands.

@@ -49,6 +49,11 @@ pub fn open_starts(codes: [u8], width: Width) -> List<Size> {
   starts
 }
 
+// Returns the codes that a site covers.
+pub fn word_at(dataset: Dataset, site: Site) -> List<u8> {
+  dataset.sequences[site.sequence][site.start..site.end]
+}
+
 // Returns how many of the sites have each symbol in one of their columns.
 pub fn count_column(dataset: Dataset, sites: [Site], column: Int) -> List<Int> {
   claim result.sum() == sites.size and is_column_count(result, dataset, sites, column)

@@ -71,6 +71,7 @@ test "a site can touch either end, and sequences with no room keep their numbers
     Site { sequence: 5, start: 0, end: 8 },
   ]
 
+  expect found[0].words == ["GATTACAG", "GATTACAG", "GATTACAG"]
   expect found[0].symbols == "ACGT"
   expect found[0].counts[0] == [0, 0, 3, 0] and found[0].counts[1] == [3, 0, 0, 0]
 }
@@ -78,6 +79,11 @@ test "a site can touch either end, and sequences with no room keep their numbers
 test "a tie in the consensus goes to the alphabet's first symbol" {
   expect discover(["ab", "ba"], Options { ..quick(2), alphabet: Alphabet("ba") })[0].consensus()
     == "bb"
+}
+
+test "words keep the case of a caller's own symbols" {
+  found = discover(["uU?", "?uu"], Options { ..quick(2), alphabet: Alphabet("uU", unknown: "?") })
+  expect found[0].words == ["uU", "uu"]
 }
 
 test "two sequences that share nothing get a site each, and don't convince" {

@@ -39,6 +39,8 @@ test "the rules hold for any sequences" (
     expect (one.verdict is :unconvincing)
       == one.shuffled_scores.any(score => one.score - score <= 1e-6)
 
+    expect one.words
+      == one.sites.map(site => sequences[site.sequence][site.start..site.end].upper_ascii())
     expect one.counts.size == width
     for column, counts in one.counts {
       seen = one.sites.map(site => sequences[site.sequence][site.start + column])
