@@ -25,8 +25,12 @@ pub type Width = sites.Width
 // Either `:letters` or `:pairs`.
 pub type Background = background.Background
 
-// One copy of a motif, which is `sequences[site.sequence][site.start..site.end]`.
+// One copy of a motif, which is `sequences[site.sequence][site.start..site.end]`, read on
+// `site.strand`.
 pub type Site = sites.Site
+
+// Either `:forward` or `:reverse`.
+pub type Strand = sites.Strand
 
 // Either `:convincing` or `:unconvincing`.
 pub type Verdict = significance.Verdict

@@ -1,5 +1,6 @@
-import ./alphabet { dna }
+import ./alphabet { dna, partners_of }
 import ./dataset { encode }
+import ./strands { end_to_end }
 
 test "frequencies leave out hidden positions, and give an unseen symbol a chance" {
   model = fit(encode(["AANNA", "C"], dna), :letters)
@@ -27,4 +28,19 @@ test "the chances of all the words of one length add up to 1" {
   }
 
   expect total.is_near(1.0, 1e-12)
+}
+
+test "on both strands, a word is as likely as its reverse complement, and the chances add up to 1" {
+  partners = partners_of(dna) else panic("DNA has partners")
+  dataset = Dataset { ..encode([each("", "A", "CACACAGGNT")], dna), partners }
+  model = fit(end_to_end(dataset, partners), each(Background.all))
+  var total = 0.0
+  for number in 0..64 {
+    word = [u8(number / 16), u8(number / 4 % 4), u8(number % 4)]
+    expect model.log_probability(word) == model.log_probability(partners.reverse_complement(word))
+    total += model.log_probability(word).exp()
+  }
+
+  expect total.is_near(1.0, 1e-12)
+  expect model.log_probability(List.filled(5000, u8(1))).is_finite()
 }

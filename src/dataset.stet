@@ -1,8 +1,13 @@
 // The sequences as the search sees them: a code for each letter.
 
-import ./alphabet { Alphabet, code_of, hidden }
+import ./alphabet { Alphabet, Partners, code_of, hidden }
 
-pub data Dataset { symbol_count: Size, sequences: List<List<u8>> }
+pub data Dataset {
+  symbol_count: Size,
+  sequences: List<List<u8>>,
+  // This is none unless a site may lie on either strand.
+  partners: Partners? = none,
+}
 
 // A letter that isn't in the alphabet. Both numbers count from 0.
 pub data BadLetter { sequence: Size, position: Size }

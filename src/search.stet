@@ -10,6 +10,7 @@ import ./options { Options, background_for }
 import ./sampler { climb_to_peak, is_shared, min_sites, sample }
 import ./sites { Site, has_window, is_open_site, one_per_sequence }
 import ./space { Space, are_tracks_of }
+import ./strands { end_to_end, folded }
 
 // The score is in bits.
 pub data Find { sites: List<Site>, score: F64 }
@@ -21,6 +22,16 @@ pub fn search(dataset: Dataset, options: Options, seed: u64) -> Find? {
   claim if result is some(find) { are_sites_in(dataset, options.width, find.sites) }
   claim if result is some(find) { find.sites.size >= min_sites }
   claim before fit(_, background) { background == background_for(options) }
+
+  partners = dataset.partners else return search_forward(dataset, options, seed)
+  find = try search_forward(end_to_end(dataset, partners), options, seed)
+  Find { ..find, sites: find.sites.map(site => folded(site, dataset)) }
+}
+
+fn search_forward(dataset: Dataset, options: Options, seed: u64) -> Find? {
+  claim (result is not none) == is_searchable(dataset, options.width)
+  claim if result is some(find) { are_sites_in(dataset, options.width, find.sites) }
+  claim if result is some(find) { find.sites.size >= min_sites }
 
   space = Space(dataset, options.width, background_for(options))
   if space.tracks.size < min_sites { return none }

@@ -1,5 +1,5 @@
 import random { Rng }
-import ./alphabet { dna }
+import ./alphabet { dna, partners_of }
 import ./dataset { encode }
 import ../tests/planted { noise }
 
@@ -76,4 +76,13 @@ test "a climb ends with at least two sites, whatever word it starts from" (seed:
   space = Space(encode(texts, dna), 4, :pairs)
   word = List.filled_by(rng.between(1, 4), _ => u8(rng.below(4)))
   expect climb_from_copies(space, word).site_count >= 2
+}
+
+test "with partners, a word is found on either strand, at either end or beside a gap" {
+  texts: List<Text> = ["GATTACAGcc", "ccCTGTAATC", "CTGTAATCnac", "tcnGATTACAG", "GATTNCAG"]
+  dataset = Dataset { ..encode(texts, dna), partners: partners_of(dna) }
+  find = search(dataset, Options { width: 8 }, u64(each(0..4))) else panic("there's room")
+  expect find.sites.map(site => (site.sequence, site.start, site.end))
+    == [(0, 0, 8), (1, 2, 10), (2, 0, 8), (3, 3, 11)]
+  expect find.sites.map(site => site.strand == find.sites[0].strand) == [true, false, false, true]
 }

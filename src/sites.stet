@@ -5,8 +5,15 @@ import ./dataset { Dataset }
 
 pub type Width = Int where it >= 1
 
-// One copy of a motif, which is `sequences[sequence][start..end]`.
-pub data Site { sequence: Size, start: Size, end: Size }
+pub type Strand = forward | reverse
+
+pub fn Strand.other(self) -> Strand {
+  if self is :forward { :reverse } else { :forward }
+}
+
+// One copy of a motif, which is `sequences[sequence][start..end]`, or on the reverse strand, the
+// reverse complement of that.
+pub data Site { sequence: Size, start: Size, end: Size, strand: Strand = :forward }
 
 // Whether these positions are all inside the sequence, and none of them is hidden.
 pub spec fn is_open(codes: [u8], start: Int, end: Int) -> Bool {
@@ -49,9 +56,16 @@ pub fn open_starts(codes: [u8], width: Width) -> List<Size> {
   starts
 }
 
-// Returns the codes that a site covers.
+// Returns a site's codes, as read on its strand.
 pub fn word_at(dataset: Dataset, site: Site) -> List<u8> {
-  dataset.sequences[site.sequence][site.start..site.end]
+  List.filled_by(site.end - site.start, column => code_at(dataset, site, column))
+}
+
+fn code_at(dataset: Dataset, site: Site, column: Int) -> u8 {
+  codes = dataset.sequences[site.sequence]
+  if site.strand is :forward { return codes[site.start + column] }
+  partners = dataset.partners else panic("only a search of both strands finds a reverse site")
+  partners.of(codes[site.end - 1 - column])
 }
 
 // Returns how many of the sites have each symbol in one of their columns.
@@ -59,10 +73,7 @@ pub fn count_column(dataset: Dataset, sites: [Site], column: Int) -> List<Int> {
   claim result.sum() == sites.size and is_column_count(result, dataset, sites, column)
 
   var counts = List.filled(dataset.symbol_count, 0)
-  for site in sites {
-    counts[dataset.sequences[site.sequence][site.start + column]] += 1
-  }
-
+  for site in sites { counts[code_at(dataset, site, column)] += 1 }
   counts
 }
 

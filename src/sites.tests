@@ -1,4 +1,4 @@
-import ./alphabet { dna }
+import ./alphabet { dna, partners_of }
 import ./dataset { encode }
 
 test "a site can start wherever it meets neither a hidden position nor the end" (
@@ -23,6 +23,14 @@ test "a column counts one symbol from each site" {
   dataset = encode(["ACGT", "AAAA", "TTCA"], dna)
   expect count_column(dataset, two_sites, 0) == [0, 2, 0, 0]
   expect count_column(dataset, two_sites, 1) == [1, 0, 1, 0]
+}
+
+test "a reverse site is read backwards, with each symbol's partner" {
+  dataset = Dataset { ..encode(["ACGT", "AAAA", "TTCA"], dna), partners: partners_of(dna) }
+  sites = [two_sites[0], Site { ..two_sites[1], strand: :reverse }]
+  expect sites.map(site => word_at(dataset, site)) == [[1, 2], [3, 2]]
+  expect count_column(dataset, sites, 0) == [0, 1, 0, 1]
+  expect count_column(dataset, sites, 1) == [0, 0, 2, 0]
 }
 
 test "masking hides the sites and nothing else" {
