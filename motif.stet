@@ -4,10 +4,10 @@
 pub module
 
 import random { Rng }
-import ./src/alphabet { hidden, spell }
+import ./src/alphabet { hidden, partners_of, spell }
 import ./src/background
 import ./src/dataset { Dataset, encode, is_stray, stands_for }
-import ./src/options
+import ./src/options { partners_for }
 import ./src/search { are_sites_in, is_searchable, search }
 import ./src/significance { beats, is_fair_trial, judge, shuffled_scores }
 import ./src/sites {
@@ -24,6 +24,9 @@ pub type Width = sites.Width
 
 // Either `:letters` or `:pairs`.
 pub type Background = background.Background
+
+// Either `:given` or `:both`.
+pub type Strands = options.Strands
 
 // One copy of a motif, which is `sequences[site.sequence][site.start..site.end]`, read on
 // `site.strand`.
@@ -44,15 +47,16 @@ pub const protein: Alphabet = alphabet.protein
 
 pub type BadAlphabet = alphabet.BadAlphabet
 pub type BadLetter = dataset.BadLetter
+pub type NoPartners = options.NoPartners
 
 pub type Motif {
   // The alphabet's symbols, in the order that each column counts them.
   pub readonly symbols: Text,
-  // `counts[column][i]` is how many of the sites have `symbols[i]` in that column.
+  // `counts[column][i]` is how many of the words have `symbols[i]` in that column.
   pub readonly counts: List<List<Int>>,
   // At most one for each sequence, in the sequences' order.
   pub readonly sites: List<Site>,
-  // Each site's letters, spelled in the alphabet's symbols, in the sites' order.
+  // Each site's letters as read on its strand, in the alphabet's symbols and the sites' order.
   pub readonly words: List<Text>,
   // How much likelier these sites are than no sites at all, in bits. It can be negative.
   pub readonly score: F64,
@@ -72,10 +76,14 @@ Motif is Equal
 
 // Finds up to `options.motifs` motifs, masking each one's sites before it looks for the next. It
 // stops early only when fewer than two sequences have room for a site.
-pub fn discover(sequences: [Text], options: Options) -> List<Motif> fails BadLetter {
-  claim succeeds == every text in sequences {
-    every letter in text.bytes { options.alphabet.allows(letter) }
-  }
+pub fn discover(sequences: [Text], options: Options) -> List<Motif> fails BadLetter | NoPartners {
+  spec lacks_partners = options.strands is :both and partners_of(options.alphabet) is none
+
+  claim (fails NoPartners) == lacks_partners
+  claim succeeds
+    == (not lacks_partners and every text in sequences {
+      every letter in text.bytes { options.alphabet.allows(letter) }
+    })
 
   claim if fails BadLetter(bad) { is_stray(bad, sequences, options.alphabet) }
   claim if succeeds { result.size <= options.motifs and never_overlap(result) }
@@ -91,7 +99,7 @@ pub fn discover(sequences: [Text], options: Options) -> List<Motif> fails BadLet
 
   claim if succeeds { are_compared_fairly(result, sequences, options) }
 
-  var remaining = encode(sequences, options.alphabet)
+  var remaining = encode(sequences, options.alphabet, partners_for(options))
   var found = List<Motif>(), rng = random.new(options.seed)
   for round in 0..options.motifs {
     invariant found.size == round and never_overlap(found)

@@ -32,7 +32,7 @@ test "the chances of all the words of one length add up to 1" {
 
 test "on both strands, a word is as likely as its reverse complement, and the chances add up to 1" {
   partners = partners_of(dna) else panic("DNA has partners")
-  dataset = Dataset { ..encode([each("", "A", "CACACAGGNT")], dna), partners }
+  dataset = encode([each("", "A", "CACACAGGNT")], dna, partners)
   model = fit(end_to_end(dataset, partners), each(Background.all))
   var total = 0.0
   for number in 0..64 {

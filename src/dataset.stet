@@ -20,13 +20,17 @@ BadLetter is Shown {
 
 // A stray letter is refused and not hidden, since it usually means the wrong alphabet, or a header
 // or a line break that would throw every later position off.
-pub fn encode(texts: [Text], alphabet: Alphabet) -> Dataset fails BadLetter {
+pub fn encode(texts: [Text], alphabet: Alphabet, partners: Partners? = none) -> Dataset
+    fails BadLetter {
   claim succeeds == every text in texts {
     every letter in text.bytes { alphabet.allows(letter) }
   }
 
   claim if fails BadLetter(bad) { is_stray(bad, texts, alphabet) }
-  claim if succeeds { stands_for(result, texts, alphabet) }
+  claim if succeeds {
+    stands_for(result, texts, alphabet) and result.partners == partners
+  }
+
   claim if succeeds {
     every sequence, codes in result.sequences {
       every at, code in codes {
@@ -45,7 +49,7 @@ pub fn encode(texts: [Text], alphabet: Alphabet) -> Dataset fails BadLetter {
     sequences.push(codes)
   }
 
-  Dataset { symbol_count: alphabet.symbols.size, sequences }
+  Dataset { symbol_count: alphabet.symbols.size, sequences, partners }
 }
 
 // Whether the texts have a letter at this place, and the alphabet doesn't allow it.

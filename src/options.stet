@@ -1,8 +1,10 @@
-import ./alphabet { Alphabet, dna, protein }
+import ./alphabet { Alphabet, Partners, dna, partners_of, protein }
 import ./background { Background }
 import ./sites { Width }
 
 pub type Positive = Int where it >= 1
+
+pub type Strands = given | both
 
 pub data Options {
   // How many symbols a site has.
@@ -21,6 +23,8 @@ pub data Options {
   sweeps: Positive = 100,
   // The same seed gives the same answer.
   seed: Int = 0,
+  // With `:both`, a site may also lie on a sequence's reverse complement.
+  strands: Strands = :given,
 }
 
 // Few other orders keep a short peptide's pairs, so under `:pairs` its shuffles would still hold
@@ -30,4 +34,21 @@ pub fn background_for(options: Options) -> Background {
   claim if options.background is none { (result is :letters) == (options.alphabet == protein) }
 
   options.background else if options.alphabet == protein { :letters } else { :pairs }
+}
+
+// Both strands were asked for, and the alphabet doesn't say how to read the reverse one.
+pub data NoPartners {}
+
+NoPartners is Shown {
+  fn text(self) -> Text {
+    "both strands can only be searched in an alphabet that has partners"
+  }
+}
+
+// Returns none if only the given strand is to be searched.
+pub fn partners_for(options: Options) -> Partners? fails NoPartners {
+  match options.strands {
+    :given => none
+    :both => some(partners_of(options.alphabet) else fail NoPartners {})
+  }
 }

@@ -80,7 +80,7 @@ test "a climb ends with at least two sites, whatever word it starts from" (seed:
 
 test "with partners, a word is found on either strand, at either end or beside a gap" {
   texts: List<Text> = ["GATTACAGcc", "ccCTGTAATC", "CTGTAATCnac", "tcnGATTACAG", "GATTNCAG"]
-  dataset = Dataset { ..encode(texts, dna), partners: partners_of(dna) }
+  dataset = encode(texts, dna, partners_of(dna))
   find = search(dataset, Options { width: 8 }, u64(each(0..4))) else panic("there's room")
   expect find.sites.map(site => (site.sequence, site.start, site.end))
     == [(0, 0, 8), (1, 2, 10), (2, 0, 8), (3, 3, 11)]

@@ -26,7 +26,7 @@ test "a column counts one symbol from each site" {
 }
 
 test "a reverse site is read backwards, with each symbol's partner" {
-  dataset = Dataset { ..encode(["ACGT", "AAAA", "TTCA"], dna), partners: partners_of(dna) }
+  dataset = encode(["ACGT", "AAAA", "TTCA"], dna, partners_of(dna))
   sites = [two_sites[0], Site { ..two_sites[1], strand: :reverse }]
   expect sites.map(site => word_at(dataset, site)) == [[1, 2], [3, 2]]
   expect count_column(dataset, sites, 0) == [0, 1, 0, 1]

@@ -1,8 +1,8 @@
 // Checks the rules in NOTES.md on crowded, gappy input, using only what a caller can see.
 
-import motif { Alphabet, Background, Options, discover }
+import motif { Alphabet, Background, Options, Strands, discover }
 import random
-import ./planted { noise }
+import ./planted { noise, read_site }
 
 type Letter = a | c | g | t | n
 type SmallWidth = Int where 1 <= it <= 5
@@ -13,10 +13,12 @@ test "the rules hold for any sequences" (
   background: Background,
   seed: Int,
 ) {
+  strands = each(Strands.all)
   sequences = letters.map(sequence => sequence.map(letter => letter.name).join(""))
   found = discover(sequences, Options {
     width,
     background,
+    strands,
     seed,
     motifs: 4,
     trials: 2,
@@ -31,6 +33,7 @@ test "the rules hold for any sequences" (
     expect Set.of(one.sites.map(site => site.sequence)).size == one.sites.size
     for site in one.sites {
       expect site.end == site.start + width and site.end <= sequences[site.sequence].size
+      expect strands is :both or site.strand is :forward
       expect not unused[site.sequence][site.start..site.end].has('n')
       unused[site.sequence][site.start..site.end].fill('n')
     }
@@ -39,11 +42,11 @@ test "the rules hold for any sequences" (
     expect (one.verdict is :unconvincing)
       == one.shuffled_scores.any(score => one.score - score <= 1e-6)
 
-    expect one.words
-      == one.sites.map(site => sequences[site.sequence][site.start..site.end].upper_ascii())
+    words = one.sites.map(site => read_site(sequences[site.sequence], site))
+    expect one.words == words.map(word => word.utf8_lossy().upper_ascii())
     expect one.counts.size == width
     for column, counts in one.counts {
-      seen = one.sites.map(site => sequences[site.sequence][site.start + column])
+      seen = words.map(word => word[column])
       expect counts.sum() == one.sites.size
       expect counts == "acgt".bytes.map(symbol => seen.count(letter => letter == symbol))
     }
@@ -66,7 +69,8 @@ test "a search runs until there's no room left, whatever the alphabet's size" (
   found = discover(sequences, Options {
     width,
     background,
-    alphabet: Alphabet(symbols),
+    alphabet: Alphabet(symbols, partners: symbols.bytes.reversed().utf8_lossy()),
+    strands: each(Strands.all),
     motifs: Int.max_value(),
     trials: 1,
     restarts: 2,
