@@ -11,7 +11,7 @@ import ./src/options { partners_for }
 import ./src/search { are_sites_in, is_searchable, search }
 import ./src/significance { beats, is_fair_trial, judge, shuffled_scores }
 import ./src/sites {
-  are_masked, count_column, cover, has_window, is_column_count, is_open_site, mask,
+  are_masked, commonest, count_column, cover, has_window, is_column_count, is_open_site, mask,
   one_per_sequence, word_at,
 }
 
@@ -159,11 +159,7 @@ pub fn Motif.consensus(self) -> Text {
   }
 
   var text = ""
-  for column in @counts {
-    commonest = column.find_max_by(count => count) else panic("an alphabet has a symbol")
-    text.push(@symbols[commonest])
-  }
-
+  for column in @counts { text.push(@symbols[commonest(column)]) }
   text
 }
 

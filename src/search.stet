@@ -10,7 +10,7 @@ import ./options { Options, background_for }
 import ./sampler { climb_to_peak, is_shared, min_sites, sample }
 import ./sites { Site, has_window, is_open_site, one_per_sequence }
 import ./space { Space, are_tracks_of }
-import ./strands { end_to_end, folded }
+import ./strands { end_to_end, first_way_round, folded }
 
 // The score is in bits.
 pub data Find { sites: List<Site>, score: F64 }
@@ -25,7 +25,8 @@ pub fn search(dataset: Dataset, options: Options, seed: u64) -> Find? {
 
   partners = dataset.partners else return search_forward(dataset, options, seed)
   find = try search_forward(end_to_end(dataset, partners), options, seed)
-  Find { ..find, sites: find.sites.map(site => folded(site, dataset)) }
+  sites = find.sites.map(site => folded(site, dataset))
+  Find { ..find, sites: first_way_round(sites, dataset, options.width) }
 }
 
 fn search_forward(dataset: Dataset, options: Options, seed: u64) -> Find? {

@@ -77,6 +77,11 @@ pub fn count_column(dataset: Dataset, sites: [Site], column: Int) -> List<Int> {
   counts
 }
 
+// Returns the symbol that a column has most of, or the first of those if several tie.
+pub fn commonest(counts: [Int]) -> Size {
+  counts.find_max_by(count => count) else panic("an alphabet has a symbol")
+}
+
 pub spec fn is_column_count(counts: [Int], dataset: Dataset, sites: [Site], column: Int) -> Bool {
   counts.size == dataset.symbol_count and every symbol, count in counts {
     count == sites.count(site => has_symbol(dataset, site, column, symbol))

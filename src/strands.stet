@@ -2,7 +2,7 @@
 
 import ./alphabet { Partners, hidden }
 import ./dataset { Dataset }
-import ./sites { Site }
+import ./sites { Site, Width, commonest, count_column }
 
 // Follows each sequence with a hidden position and then its reverse complement. One site in that is
 // one site on either strand, so the sampler needn't know about strands.
@@ -15,6 +15,22 @@ pub fn end_to_end(dataset: Dataset, partners: Partners) -> Dataset {
 pub fn folded(site: Site, dataset: Dataset) -> Site {
   size = dataset.sequences[site.sequence].size
   if site.end <= size { site } else { mirrored(site, 2 * size + 1) }
+}
+
+// Swaps every site's strand, if that makes the consensus come earlier in the alphabet's order.
+// Where a column has a tie, one consensus isn't the other's reverse complement, so both are
+// counted.
+pub fn first_way_round(sites: [Site], dataset: Dataset, width: Width) -> List<Site> {
+  swapped = sites.map(site => Site { ..site, strand: site.strand.other() })
+  if consensus(swapped, dataset, width) < consensus(sites, dataset, width) {
+    swapped
+  } else {
+    sites
+  }
+}
+
+fn consensus(sites: [Site], dataset: Dataset, width: Width) -> List<Size> {
+  List.filled_by(width, column => commonest(count_column(dataset, sites, column)))
 }
 
 // Returns where a site is once its sequence, which has this size, is turned round.

@@ -2,7 +2,7 @@
 
 import motif { Alphabet, Background, Options, Strands, discover }
 import random
-import ./planted { noise, read_site }
+import ./planted { noise, read_site, turned }
 
 type Letter = a | c | g | t | n
 type SmallWidth = Int where 1 <= it <= 5
@@ -49,6 +49,16 @@ test "the rules hold for any sequences" (
       seen = words.map(word => word[column])
       expect counts.sum() == one.sites.size
       expect counts == "acgt".bytes.map(symbol => seen.count(letter => letter == symbol))
+    }
+
+    if strands is :both {
+      other_way = List.filled_by(width, column => {
+        seen = words.map(word => turned(word)[column])
+        "acgt".bytes.min_by(symbol => (-seen.count(letter => letter == symbol), symbol))
+          else panic("there are four")
+      })
+
+      expect one.consensus() <= other_way.utf8_lossy().upper_ascii()
     }
   }
 

@@ -1,6 +1,6 @@
 // Checks what a caller gets by searching both strands.
 
-import motif { Alphabet, BadLetter, NoPartners, Options, discover, protein }
+import motif { Alphabet, BadLetter, NoPartners, Options, discover, protein, rna }
 
 fn both(width: Int) -> Options { Options { width, strands: :both, background: :letters } }
 
@@ -23,6 +23,43 @@ test "the given strand alone blends a motif with its reverse complement" {
 test "a motif on either strand is found as one" {
   found = discover(five, both(10))[0]
   expect found.verdict == :convincing and found.score.to_fixed(4) == "37.8284"
+  expect found.consensus() == "AGATAAGCGC" and found.counts[4] == [4, 0, 0, 1]
+  expect found.words == ["AGATAAGCGC", "AGATAAGCGC", "AGATTAGCGC", "AGATAAGCGC", "AGATAAGCGC"]
+  expect places(found)
+    == ["0..10 forward", "1..11 reverse", "2..12 forward", "0..10 reverse", "1..11 forward"]
+}
+
+test "a motif's sites block both strands" {
+  found = discover(["GGTTTT", "AAAACC"], Options { ..both(6), motifs: 2 })
+  expect found.size == 1 and found[0].consensus() == "AAAACC"
+  expect found[0].score.to_fixed(4) == "3.7568"
+  expect places(found[0]) == ["0..6 reverse", "0..6 forward"]
+}
+
+test "RNA pairs A with U, and its ambiguous letters block both strands" {
+  found = discover(["NNuguaaauaN", "UAUUUACA", "CCNCC"], Options { ..both(8), alphabet: rna })[0]
+  expect found.sites.map(site => site.sequence) == [0, 1]
+  expect places(found) == ["2..10 reverse", "0..8 forward"]
+  expect found.words == ["UAUUUACA", "UAUUUACA"] and found.score.to_fixed(4) == "4.4889"
+}
+
+test "an alphabet of my own is read by its partners" {
+  alphabet = Alphabet("ACGTm1", partners: "TGCA1m")
+  found = discover(["TTm1GA", "TCm1AA"], Options { ..both(6), alphabet })[0]
+  expect found.consensus() == "TCm1AA" and found.score.to_fixed(4) == "5.3326"
+  expect places(found) == ["0..6 reverse", "0..6 forward"]
+}
+
+test "the way round follows the alphabet's order, and not ASCII's" {
+  options = Options { ..both(6), alphabet: Alphabet("TGCA", partners: "ACGT"), seed: each(0..4) }
+  expect discover(["GGTTTT", "AAAACC"], options)[0].consensus() == "GGTTTT"
+}
+
+// One way round is GAAAAAA, which is before its reverse complement. The tie makes the other
+// ATTTTTC.
+test "each way round breaks its own ties before the two are compared" {
+  found = discover(["GAAAAAA", "GAAAAAT"], Options { ..both(7), seed: each(0..4) })[0]
+  expect found.consensus() == "ATTTTTC" and found.words == ["TTTTTTC", "ATTTTTC"]
 }
 
 test "an alphabet without partners fails, whatever the sequences are" {
