@@ -14,6 +14,7 @@ import ./src/sites {
   are_masked, commonest, count_column, cover, has_window, is_column_count, is_open_site, mask,
   one_per_sequence, word_at,
 }
+import ./src/strands { as_written, standardized }
 
 // What to look for, and how hard. Only `width` has no default.
 pub type Options = options.Options
@@ -99,7 +100,18 @@ pub fn discover(sequences: [Text], options: Options) -> List<Motif> fails BadLet
 
   claim if succeeds { are_compared_fairly(result, sequences, options) }
 
-  var remaining = encode(sequences, options.alphabet, partners_for(options))
+  written = encode(sequences, options.alphabet, partners_for(options))
+
+  // This is done once, before any masking. What a mask leaves of a sequence may read the same on
+  // both strands, and then it no longer tells one end from the other.
+  found = find_motifs(standardized(written), options)
+  found.map(motif => Motif { ..motif, sites: motif.sites.map(site => as_written(site, written)) })
+}
+
+fn find_motifs(dataset: Dataset, options: Options) -> List<Motif> {
+  claim result.size <= options.motifs and never_overlap(result)
+
+  var remaining = copy dataset
   var found = List<Motif>(), rng = random.new(options.seed)
   for round in 0..options.motifs {
     invariant found.size == round and never_overlap(found)
@@ -107,17 +119,12 @@ pub fn discover(sequences: [Text], options: Options) -> List<Motif> fails BadLet
     // This is why sites never overlap: earlier ones are hidden, and a new one covers nothing
     // hidden.
     invariant every earlier in found { are_masked(remaining, earlier.sites) }
-    invariant is_left_by(remaining, sequences, options.alphabet, found)
-    invariant are_compared_fairly(found, sequences, options)
 
-    proof room_carries_over(remaining, sequences, options, found)
     motif = next_motif(remaining, options, edit rng) else break
-    proof counts_carry_over(motif, remaining, sequences, options)
     prove every earlier in found { are_apart(earlier.sites, motif.sites) } by {
       open_sites_miss_masked(remaining, earlier.sites, motif.sites)
     }
 
-    proof one_more_fair_comparison(found, motif, remaining, sequences, options)
     mask(edit remaining, motif.sites)
     found.push(motif)
   }

@@ -52,6 +52,10 @@ test "the rules hold for any sequences" (
     }
 
     if strands is :both {
+      for index, word in words {
+        expect turned(word) != word or one.sites[index].strand is :forward
+      }
+
       other_way = List.filled_by(width, column => {
         seen = words.map(word => turned(word)[column])
         "acgt".bytes.min_by(symbol => (-seen.count(letter => letter == symbol), symbol))

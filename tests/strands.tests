@@ -1,6 +1,10 @@
 // Checks what a caller gets by searching both strands.
 
-import motif { Alphabet, BadLetter, NoPartners, Options, discover, protein, rna }
+import motif {
+  Alphabet, Background, BadLetter, Motif, NoPartners, Options, Site, Strand, discover, protein, rna,
+}
+import random
+import ./planted { noise, turned }
 
 fn both(width: Int) -> Options { Options { width, strands: :both, background: :letters } }
 
@@ -8,7 +12,7 @@ const five: List<Text> = [
   "AGATAAGCGCTT", "CGCGCTTATCTG", "TCAGATTAGCGC", "GCGCTTATCTAC", "GAGATAAGCGCA",
 ]
 
-fn places(found: motif.Motif) -> List<Text> {
+fn places(found: Motif) -> List<Text> {
   found.sites.map(site => "{site.start}..{site.end} {site.strand}")
 }
 
@@ -27,6 +31,76 @@ test "a motif on either strand is found as one" {
   expect found.words == ["AGATAAGCGC", "AGATAAGCGC", "AGATTAGCGC", "AGATAAGCGC", "AGATAAGCGC"]
   expect places(found)
     == ["0..10 forward", "1..11 reverse", "2..12 forward", "0..10 reverse", "1..11 forward"]
+}
+
+test "turning two sequences round only moves their sites" {
+  options = Options { ..both(10), background: each(Background.all) }
+  before = discover(five, options)[0]
+  after = discover(["AAGCGCTTATCT", five[1], five[2], "GTAGATAAGCGC", five[4]], options)[0]
+  expect_alike(before, after)
+  expect places(after)
+    == ["2..12 reverse", "1..11 reverse", "2..12 forward", "2..12 forward", "1..11 forward"]
+}
+
+fn expect_alike(before: Motif, after: Motif) {
+  expect after.words == before.words and after.counts == before.counts
+  expect after.score == before.score and after.shuffled_scores == before.shuffled_scores
+  expect after.verdict == before.verdict
+}
+
+// With few letters, there are many ties, and many words and sequences that read the same both ways.
+test "turning any sequences round changes nothing but where their sites are said to lie" (
+  seed: u32,
+  background: Background,
+) {
+  var rng = random.new(seed)
+  letters = each("AT", "ACGTacgtNR")
+  texts = List.filled_by(rng.between(2, 6), _ => noise(edit rng, 1, rng.below(14), letters)[0])
+  is_turned = texts.map(_ => rng.chance(0.5))
+  rewritten = List.filled_by(texts.size, at => {
+    if is_turned[at] { turned(texts[at]).utf8_lossy() } else { texts[at] }
+  })
+
+  options = Options {
+    ..both(rng.between(1, 5)),
+    background,
+    seed,
+    motifs: 4,
+    trials: 2,
+    restarts: 2,
+    sweeps: 2,
+  }
+
+  (before, after) = (discover(texts, options), discover(rewritten, options))
+  expect after.size == before.size
+  for round, found in before {
+    expect_alike(found, after[round])
+    for index, site in found.sites {
+      text = texts[site.sequence].upper_ascii().replace("R", "N")
+      expected = if is_turned[site.sequence] and turned(text) != text.bytes {
+        word = text.bytes[site.start..site.end]
+        strand = if turned(word) == word { Strand.forward } else { site.strand.other() }
+        Site { ..site, start: text.size - site.end, end: text.size - site.start, strand }
+      } else {
+        site
+      }
+
+      expect after[round].sites[index] == expected
+    }
+  }
+}
+
+test "a later site covers the same letters, though what was left reads the same on both strands" {
+  options = Options { ..both(4), motifs: 2, seed: each(0..4) }
+  before = discover(["ACCANGGGGNTGGT", "GGGG", "GGGG", "GGGGNACCA"], options)
+  after = discover(["ACCANCCCCNTGGT", "GGGG", "GGGG", "GGGGNACCA"], options)
+  expect before.map(found => found.consensus()) == ["CCCC", "ACCA"]
+  expect after[1].sites[0].start == 14 - before[1].sites[0].end
+}
+
+test "a site that reads the same on both strands is forward" {
+  found = discover(["GAATTC", "GAATTC", "GAATTC"], both(6))[0]
+  expect places(found) == List.filled(3, "0..6 forward") and found.score.to_fixed(4) == "10.3655"
 }
 
 test "a motif's sites block both strands" {
