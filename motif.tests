@@ -12,6 +12,7 @@ test "the real data and each of its shuffles get the very search that the caller
     Options { width: 8, trials: 99, restarts: 1, sweeps: 1, seed: 3 },
     Options { width: 6, trials: 4, sweeps: 3, seed: -3, motifs: 3, background: :letters },
     Options { width: 6, trials: 4, sweeps: 3, seed: 4, motifs: 2, alphabet: protein },
+    Options { width: 6, trials: 4, sweeps: 3, seed: 5, motifs: 2, strands: :both },
   )
 
   var source = random.new(1)
@@ -19,17 +20,20 @@ test "the real data and each of its shuffles get the very search that the caller
   found = discover(sequences, asked)
   expect found.size == asked.motifs
 
-  var remaining = encode(sequences, asked.alphabet), seeds = random.new(asked.seed)
+  var remaining = standardized(encode(sequences, asked.alphabet, partners_for(asked)))
+  var seeds = random.new(asked.seed)
   for motif in found {
-    expect search(remaining, asked, seeds.next())?.score == motif.score
+    find = search(remaining, asked, seeds.next()) else panic("every sequence has room")
+    expect find.score == motif.score
 
     trials_seed = seeds.next()
     for trial in 0..asked.trials {
       var rng = random.stream(trials_seed, trial)
       control = shuffled(remaining, options.background_for(asked), edit rng)
+      expect (control.partners is not none) == (asked.strands is :both)
       expect search(control, asked, rng.next())?.score == motif.shuffled_scores[trial]
     }
 
-    mask(edit remaining, motif.sites)
+    mask(edit remaining, find.sites)
   }
 }

@@ -1,5 +1,6 @@
 // Times one motif with the default options, on random DNA in which half of the sequences have an
-// imperfect copy of a word. Its arguments are the number of sequences and their length.
+// imperfect copy of a word. Its arguments are the number of sequences, their length, and the
+// strands to search.
 
 import motif
 import random { Rng }
@@ -19,13 +20,16 @@ fn make_sequence(length: Size, has_site: Bool, edit rng: Rng) -> Text {
 }
 
 fn main() -> u8 {
-  [some(count), some(length)] = Env.args().map(arg => Size.of(try arg.to_int())) else return usage()
+  args = Env.args()
+  [some(count), some(length)] =
+    args.first_items(2).map(arg => Size.of(try arg.to_int())) else return usage()
+  strands = motif.Strands.from_name(args.get(2)?.utf8_lossy() else "given") else return usage()
   if length < word.size { return usage() }
 
   var rng = random.new(1)
   sequences = List.filled_by(count, index => make_sequence(length, index % 2 == 0, edit rng))
   began = Clock.monotonic()
-  for found in motif.discover(sequences, motif.Options { width: word.size }) {
+  for found in motif.discover(sequences, motif.Options { width: word.size, strands }) {
     Console.print("{found.consensus()} has {found.sites.size} sites, and is {found.verdict}")
   }
 
@@ -34,6 +38,6 @@ fn main() -> u8 {
 }
 
 fn usage() -> u8 {
-  Log.line("give the number of sequences, and a length of at least {word.size}")
+  Log.line("give the number of sequences, a length of at least {word.size}, and maybe `both`")
   2
 }

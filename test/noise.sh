@@ -5,7 +5,7 @@ set -eu
 work=$(mktemp -d)
 trap 'rm -rf "$work"' EXIT
 stet build noise/main.stet -o "$work/noise"
-STET_CORES=4 "$work/noise" 300 > "$work/several"
+STET_CORES=4 "$work/noise" 300 given > "$work/several"
 
 # In a fair comparison, each rank from 0 to 19 is equally likely. The limits are three standard
 # deviations. The mean is the sharper test: trials of only 10 sweeps bring it down to 6.6.
@@ -17,6 +17,18 @@ awk '
   }
 ' "$work/several"
 
+# On both strands, about 10 of 200 should convince.
+STET_CORES=4 "$work/noise" 200 both > "$work/both"
+awk '
+  { total += $1; convincing += ($2 == "convincing") }
+  END {
+    printf "on both strands, it did in %d of %d, and its mean rank was %.2f\n", convincing, NR, total / NR
+    exit !(NR == 200 && convincing <= 20 && 8.3 <= total / NR && total / NR <= 10.7)
+  }
+' "$work/both"
+
 # A seed gives the same answer in another process, on another number of cores.
-STET_CORES=1 "$work/noise" 20 > "$work/one"
+STET_CORES=1 "$work/noise" 20 given > "$work/one"
 head -n 20 "$work/several" | cmp - "$work/one"
+STET_CORES=1 "$work/noise" 20 both > "$work/one"
+head -n 20 "$work/both" | cmp - "$work/one"
