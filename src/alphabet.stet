@@ -150,12 +150,24 @@ pub fn partners_of(alphabet: Alphabet) -> Partners? { alphabet.partners }
 
 // A hidden position is hidden on both strands.
 pub fn Partners.of(self, code: u8) -> u8 {
+  claim result == @facing(code)
+
   if code == hidden { hidden } else { @codes[code] }
 }
 
 // Returns these codes as they read on the other strand.
 pub fn Partners.reverse_complement(self, codes: [u8]) -> List<u8> {
+  claim @are_opposite(result, codes)
+
   List.filled_by(codes.size, at => @of(codes[codes.size - 1 - at]))
+}
+
+pub spec fn Partners.facing(self, code: u8) -> u8 { @codes.get(code) else code }
+
+// Whether these are the two strands of one sequence.
+pub spec fn Partners.are_opposite(self, these: [u8], those: [u8]) -> Bool {
+  these.size == those.size
+    and every at, code in these { code == @facing(those[those.size - 1 - at]) }
 }
 
 // Whether a letter may stand in a sequence.

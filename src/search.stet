@@ -10,7 +10,9 @@ import ./options { Options, background_for }
 import ./sampler { climb_to_peak, is_shared, min_sites, sample }
 import ./sites { Site, has_window, is_open_site, one_per_sequence }
 import ./space { Space, are_tracks_of }
-import ./strands { end_to_end, first_way_round, folded }
+import ./strands {
+  end_to_end, first_way_round, folded, sites_survive_folding, windows_survive_joining,
+}
 
 // The score is in bits.
 pub data Find { sites: List<Site>, score: F64 }
@@ -24,7 +26,10 @@ pub fn search(dataset: Dataset, options: Options, seed: u64) -> Find? {
   claim before fit(_, background) { background == background_for(options) }
 
   partners = dataset.partners else return search_forward(dataset, options, seed)
-  find = try search_forward(end_to_end(dataset, partners), options, seed)
+  joined = end_to_end(dataset, partners)
+  proof windows_survive_joining(joined, dataset, partners, options.width)
+  find = try search_forward(joined, options, seed)
+  proof sites_survive_folding(joined, dataset, partners, find.sites)
   sites = find.sites.map(site => folded(site, dataset))
   Find { ..find, sites: first_way_round(sites, dataset, options.width) }
 }
@@ -74,7 +79,9 @@ pub spec fn is_searchable(dataset: Dataset, width: Int) -> Bool {
 
 pub spec fn are_sites_in(dataset: Dataset, width: Int, sites: [Site]) -> Bool {
   one_per_sequence(sites) and every site in sites {
-    is_open_site(dataset, site) and site.end == site.start + width
+    is_open_site(dataset, site)
+      and site.end == site.start + width
+      and (site.strand is :forward or dataset.partners is not none)
   }
 }
 

@@ -21,6 +21,7 @@ pub fn shuffled(dataset: Dataset, background: Background, edit rng: Rng) -> Data
 // Whether each sequence has its gaps in the same places, and as many of each symbol.
 pub spec fn is_shuffle_of(control: Dataset, dataset: Dataset) -> Bool {
   control.symbol_count == dataset.symbol_count
+    and control.partners == dataset.partners
     and control.sequences.size == dataset.sequences.size
     and every sequence, codes in control.sequences {
       is_reordering_of(codes, dataset.sequences[sequence])

@@ -58,10 +58,15 @@ pub fn open_starts(codes: [u8], width: Width) -> List<Size> {
 
 // Returns a site's codes, as read on its strand.
 pub fn word_at(dataset: Dataset, site: Site) -> List<u8> {
+  claim result.size == site.end - site.start
+  claim every column, code in result { code_in(dataset, site, column) == code }
+
   List.filled_by(site.end - site.start, column => code_at(dataset, site, column))
 }
 
 fn code_at(dataset: Dataset, site: Site, column: Int) -> u8 {
+  claim code_in(dataset, site, column) == result
+
   codes = dataset.sequences[site.sequence]
   if site.strand is :forward { return codes[site.start + column] }
   partners = dataset.partners else panic("only a search of both strands finds a reverse site")
@@ -89,9 +94,15 @@ pub spec fn is_column_count(counts: [Int], dataset: Dataset, sites: [Site], colu
 }
 
 spec fn has_symbol(dataset: Dataset, site: Site, column: Int, symbol: Int) -> Bool {
-  dataset.sequences.get(site.sequence) is some(codes)
-    and codes.get(site.start + column) is some(code)
-    and code == symbol
+  code_in(dataset, site, column) is some(code) and code == symbol
+}
+
+pub spec fn code_in(dataset: Dataset, site: Site, column: Int) -> u8? {
+  codes = try dataset.sequences.get(site.sequence)
+  match site.strand {
+    :forward => codes.get(site.start + column)
+    :reverse => (try dataset.partners).facing(try codes.get(site.end - 1 - column))
+  }
 }
 
 // Hides the sites' positions, and no others.
@@ -125,6 +136,7 @@ pub spec fn are_masked(dataset: Dataset, sites: [Site]) -> Bool {
 // Whether the only change is that some more positions are hidden.
 pub spec fn only_hides(before: Dataset, after: Dataset) -> Bool {
   after.symbol_count == before.symbol_count
+    and after.partners == before.partners
     and after.sequences.size == before.sequences.size
     and every sequence, codes in after.sequences {
       codes.size == before.sequences[sequence].size
