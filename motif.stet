@@ -3,6 +3,8 @@
 
 pub module
 
+part proofs/reports
+
 import random { Rng }
 import ./src/alphabet { hidden, partners_of, spell }
 import ./src/background
@@ -11,10 +13,13 @@ import ./src/options { partners_for }
 import ./src/search { are_sites_in, is_searchable, search }
 import ./src/significance { beats, is_fair_trial, judge, shuffled_scores }
 import ./src/sites {
-  are_masked, commonest, count_column, cover, has_window, is_column_count, is_open_site, mask,
-  one_per_sequence, word_at,
+  are_masked, code_in, commonest, count_column, cover, has_window, is_column_count, is_open_site,
+  mask, one_per_sequence, only_hides, word_at,
 }
-import ./src/strands { as_written, standardized }
+import ./src/strands {
+  as_written, is_mirror_of, is_report_of, is_standard_for, is_turned, reads_the_same,
+  report_has_same_word, standardized,
+}
 
 // What to look for, and how hard. Only `width` has no default.
 pub type Options = options.Options
@@ -98,18 +103,44 @@ pub fn discover(sequences: [Text], options: Options) -> List<Motif> fails BadLet
     count_with_room(sequences, options, result) < 2
   }
 
-  claim if succeeds { are_compared_fairly(result, sequences, options) }
+  claim if succeeds {
+    any found: List<Motif> {
+      any written: Dataset {
+        any standard: Dataset {
+          is_encoding_of(written, sequences, options)
+            and is_standard_for(standard, written)
+            and are_compared_fairly(found, standard, options)
+            and are_reports_of(result, found, written)
+        }
+      }
+    }
+  }
 
   written = encode(sequences, options.alphabet, partners_for(options))
 
   // This is done once, before any masking. What a mask leaves of a sequence may read the same on
   // both strands, and then it no longer tells one end from the other.
-  found = find_motifs(standardized(written), options)
-  found.map(motif => Motif { ..motif, sites: motif.sites.map(site => as_written(site, written)) })
+  standard = standardized(written)
+  found = find_motifs(standard, options)
+  reported = found.map(motif => report(motif, written))
+  proof rules_carry_over(reported, found, standard, written, sequences, options)
+  reported
+}
+
+fn report(found: Motif, written: Dataset) -> Motif {
+  claim is_motif_report(result, found, written)
+
+  Motif { ..found, sites: found.sites.map(site => as_written(site, written)) }
 }
 
 fn find_motifs(dataset: Dataset, options: Options) -> List<Motif> {
   claim result.size <= options.motifs and never_overlap(result)
+  claim every motif in result {
+    is_found_in(motif, dataset, options) and motif.sites.size >= 2
+  }
+
+  claim if result.size < options.motifs { count_open(dataset, options.width, result) < 2 }
+  claim are_compared_fairly(result, dataset, options)
 
   var remaining = copy dataset
   var found = List<Motif>(), rng = random.new(options.seed)
@@ -119,12 +150,20 @@ fn find_motifs(dataset: Dataset, options: Options) -> List<Motif> {
     // This is why sites never overlap: earlier ones are hidden, and a new one covers nothing
     // hidden.
     invariant every earlier in found { are_masked(remaining, earlier.sites) }
+    invariant is_left_by(remaining, dataset, found)
+    invariant are_compared_fairly(found, dataset, options)
+    invariant every earlier in found {
+      is_found_in(earlier, dataset, options) and earlier.sites.size >= 2
+    }
 
+    proof windows_carry_over(remaining, dataset, options.width, found)
     motif = next_motif(remaining, options, edit rng) else break
+    proof masks_change_no_site(motif, remaining, dataset, options)
     prove every earlier in found { are_apart(earlier.sites, motif.sites) } by {
       open_sites_miss_masked(remaining, earlier.sites, motif.sites)
     }
 
+    proof one_more_fair_comparison(found, motif, remaining, dataset, options)
     mask(edit remaining, motif.sites)
     found.push(motif)
   }
@@ -148,12 +187,18 @@ fn next_motif(remaining: Dataset, options: Options, edit rng: Rng) -> Motif? {
   Motif {
     symbols: options.alphabet.symbols,
     counts: List.filled_by(options.width, column => count_column(remaining, find.sites, column)),
-    words: find.sites.map(site => spell(options.alphabet, word_at(remaining, site))),
+    words: find.sites.map(site => spell_site(site, remaining, options)),
     sites: find.sites,
     score: find.score,
     verdict: judge(find.score, trials),
     shuffled_scores: trials,
   }
+}
+
+fn spell_site(site: Site, dataset: Dataset, options: Options) -> Text {
+  claim if site.end == site.start + options.width { is_word_of(result, site, dataset, options) }
+
+  spell(options.alphabet, word_at(dataset, site))
 }
 
 // The commonest symbol of each column. A tie goes to the symbol that's first in the alphabet.
@@ -188,6 +233,10 @@ spec fn is_first_commonest(column: [Int], symbol: Int) -> Bool {
 spec fn is_faithful(motif: Motif, sequences: [Text], options: Options) -> Bool {
   lie_inside(motif.sites, sequences, options.width)
     and motif.symbols == options.alphabet.symbols
+    and (every site in motif.sites {
+      if site.strand is :reverse { may_be_reverse(site, sequences, options) }
+    })
+    and are_words_of(motif.words, motif.sites, sequences, options)
     and are_counts_of(motif.counts, motif.sites, sequences, options)
     and motif.shuffled_scores.size == options.trials
 }
@@ -197,6 +246,24 @@ spec fn lie_inside(reported: [Site], sequences: [Text], width: Int) -> Bool {
     site.sequence < sequences.size
       and site.end == site.start + width
       and site.end <= sequences[site.sequence].size
+  }
+}
+
+// That takes both strands, and letters that read differently on them.
+spec fn may_be_reverse(site: Site, sequences: [Text], options: Options) -> Bool {
+  forward = Site { ..site, strand: :forward }
+  options.strands is :both and any column in 0..options.width {
+    symbol_at(sequences, options.alphabet, site, column)
+      != symbol_at(sequences, options.alphabet, forward, column)
+  }
+}
+
+spec fn are_words_of(words: [Text], reported: [Site], sequences: [Text], options: Options) -> Bool {
+  words.size == reported.size and every index, word in words {
+    word.size == options.width and every column in 0..options.width {
+      symbol_at(sequences, options.alphabet, reported[index], column) is some(symbol)
+        and options.alphabet.symbols.get(symbol) == word[column]
+    }
   }
 }
 
@@ -215,7 +282,10 @@ spec fn are_counts_of(
 }
 
 spec fn symbol_at(sequences: [Text], letters: Alphabet, site: Site, column: Int) -> Int? {
-  letters.index_of(try (try sequences.get(site.sequence)).get(site.start + column))
+  text = try sequences.get(site.sequence)
+  if site.strand is :forward { return letters.index_of(try text.get(site.start + column)) }
+  symbol = try letters.index_of(try text.get(site.end - 1 - column))
+  Int(try (try partners_of(letters)).codes.get(symbol))
 }
 
 spec fn never_overlap(motifs: [Motif]) -> Bool {
@@ -251,26 +321,70 @@ spec fn is_free(letter: u8, letters: Alphabet, motifs: [Motif], sequence: Int, a
     and every motif in motifs { not cover(motif.sites, sequence, at) }
 }
 
-// Whether the dataset is the caller's sequences, with all but their free positions hidden.
-spec fn is_left_by(
-  remaining: Dataset,
-  sequences: [Text],
-  letters: Alphabet,
-  motifs: [Motif],
-) -> Bool {
-  stands_for(remaining, sequences, letters) and every sequence, codes in remaining.sequences {
+// Whether the dataset is the caller's sequences, with just their ambiguous letters hidden, and has
+// the alphabet's partners just if both strands were asked for.
+spec fn is_encoding_of(written: Dataset, sequences: [Text], options: Options) -> Bool {
+  stands_for(written, sequences, options.alphabet)
+    and written.partners
+      == (if options.strands is :both { partners_of(options.alphabet) } else { none })
+    and every sequence, codes in written.sequences {
+      every at, code in codes {
+        (code == hidden) == (options.alphabet.index_of(sequences[sequence][at]) is none)
+      }
+    }
+}
+
+spec fn are_reports_of(reported: [Motif], found: [Motif], written: Dataset) -> Bool {
+  reported.size == found.size
+    and every round, motif in reported { is_motif_report(motif, found[round], written) }
+}
+
+spec fn is_motif_report(motif: Motif, found: Motif, written: Dataset) -> Bool {
+  differ_only_in_sites(motif, found)
+    and every index, site in motif.sites { is_report_of(site, found.sites[index], written) }
+}
+
+spec fn differ_only_in_sites(a: Motif, b: Motif) -> Bool {
+  a.symbols == b.symbols
+    and a.counts == b.counts
+    and a.sites.size == b.sites.size
+    and a.words == b.words
+    and identical(a.score, b.score)
+    and identical(a.shuffled_scores, b.shuffled_scores)
+    and a.verdict == b.verdict
+}
+
+// This is like `count_with_room`, but about codes and not the caller's letters.
+spec fn count_open(dataset: Dataset, width: Int, motifs: [Motif]) -> Int {
+  range_list(0, dataset.sequences.size)
+    .count(sequence => has_open_run(dataset, width, motifs, sequence))
+}
+
+spec fn has_open_run(dataset: Dataset, width: Int, motifs: [Motif], sequence: Int) -> Bool {
+  dataset.sequences.get(sequence) is some(codes) and any start in 0..codes.size + 1 - width {
+    every at in start..start + width { is_unmasked(codes[at], motifs, sequence, at) }
+  }
+}
+
+spec fn is_unmasked(code: u8, motifs: [Motif], sequence: Int, at: Int) -> Bool {
+  code != hidden and every motif in motifs { not cover(motif.sites, sequence, at) }
+}
+
+// Whether `remaining` is the dataset, with just these motifs' sites hidden too.
+spec fn is_left_by(remaining: Dataset, dataset: Dataset, motifs: [Motif]) -> Bool {
+  only_hides(dataset, remaining) and every sequence, codes in remaining.sequences {
     every at, code in codes {
-      (code != hidden) == is_free(sequences[sequence][at], letters, motifs, sequence, at)
+      (code != hidden) == is_unmasked(dataset.sequences[sequence][at], motifs, sequence, at)
     }
   }
 }
 
 // Whether each motif was fairly compared, on just what the motifs before it left.
-spec fn are_compared_fairly(motifs: [Motif], sequences: [Text], options: Options) -> Bool {
+spec fn are_compared_fairly(motifs: [Motif], dataset: Dataset, options: Options) -> Bool {
   opaque
   every round, motif in motifs {
     any remaining: Dataset {
-      is_left_by(remaining, sequences, options.alphabet, motifs[..round])
+      is_left_by(remaining, dataset, motifs[..round])
         and is_fair_comparison(motif, remaining, options)
     }
   }
@@ -296,31 +410,47 @@ spec fn is_found_in(motif: Motif, remaining: Dataset, options: Options) -> Bool 
   are_sites_in(remaining, options.width, motif.sites)
     and motif.symbols == options.alphabet.symbols
     and motif.shuffled_scores.size == options.trials
+    and motif.words.size == motif.sites.size
+    and (every index, word in motif.words {
+      is_word_of(word, motif.sites[index], remaining, options)
+    })
     and motif.counts.size == options.width
     and every column, counts in motif.counts {
       is_column_count(counts, remaining, motif.sites, column)
     }
 }
 
-// A site covers nothing hidden, so its codes are those of the caller's letters.
-proof fn counts_carry_over(motif: Motif, remaining: Dataset, sequences: [Text], options: Options) {
-  require is_found_in(motif, remaining, options), stands_for(remaining, sequences, options.alphabet)
-  claim is_faithful(motif, sequences, options)
+spec fn is_word_of(word: Str, site: Site, dataset: Dataset, options: Options) -> Bool {
+  word.size == options.width and every column in 0..options.width {
+    code_in(dataset, site, column) is some(code)
+      and options.alphabet.symbols.get(code) == word[column]
+  }
 }
 
-// A run of free positions in the caller's sequence is an open window in the masked one.
-proof fn room_carries_over(
+// A site covers nothing hidden, so its codes are the same before any masking.
+proof fn masks_change_no_site(
+  motif: Motif,
   remaining: Dataset,
-  sequences: [Text],
+  dataset: Dataset,
   options: Options,
-  motifs: [Motif],
 ) {
-  require is_left_by(remaining, sequences, options.alphabet, motifs)
-  claim is_searchable(remaining, options.width)
-    == (count_with_room(sequences, options, motifs) >= 2)
+  require is_found_in(motif, remaining, options), only_hides(dataset, remaining)
+  claim is_found_in(motif, dataset, options)
+
+  prove every site in motif.sites {
+    every column in 0..options.width {
+      code_in(dataset, site, column) == code_in(remaining, site, column)
+    }
+  }
+}
+
+// A run of unmasked positions in the dataset is an open window in what remains.
+proof fn windows_carry_over(remaining: Dataset, dataset: Dataset, width: Width, motifs: [Motif]) {
+  require is_left_by(remaining, dataset, motifs)
+  claim is_searchable(remaining, width) == (count_open(dataset, width, motifs) >= 2)
 
   prove every sequence, codes in remaining.sequences {
-    has_window(codes, options.width) == has_room(sequences, options, motifs, sequence)
+    has_window(codes, width) == has_open_run(dataset, width, motifs, sequence)
   }
 }
 
@@ -329,13 +459,13 @@ proof fn one_more_fair_comparison(
   earlier: [Motif],
   motif: Motif,
   remaining: Dataset,
-  sequences: [Text],
+  dataset: Dataset,
   options: Options,
 ) {
-  require are_compared_fairly(earlier, sequences, options)
-  require is_left_by(remaining, sequences, options.alphabet, earlier)
+  require are_compared_fairly(earlier, dataset, options)
+  require is_left_by(remaining, dataset, earlier)
   require is_fair_comparison(motif, remaining, options)
-  claim are_compared_fairly(earlier + [motif], sequences, options)
+  claim are_compared_fairly(earlier + [motif], dataset, options)
 }
 
 // If two sites overlapped, the later of their starts would be both hidden and open.

@@ -157,17 +157,18 @@ pub fn Partners.of(self, code: u8) -> u8 {
 
 // Returns these codes as they read on the other strand.
 pub fn Partners.reverse_complement(self, codes: [u8]) -> List<u8> {
-  claim @are_opposite(result, codes)
+  claim result == @opposite(codes)
 
   List.filled_by(codes.size, at => @of(codes[codes.size - 1 - at]))
 }
 
 pub spec fn Partners.facing(self, code: u8) -> u8 { @codes.get(code) else code }
 
-// Whether these are the two strands of one sequence.
-pub spec fn Partners.are_opposite(self, these: [u8], those: [u8]) -> Bool {
-  these.size == those.size
-    and every at, code in these { code == @facing(those[those.size - 1 - at]) }
+pub spec fn Partners.opposite(self, codes: [u8]) -> [u8] {
+  claim result.size == codes.size
+  claim every at, code in result { code == @facing(codes[codes.size - 1 - at]) }
+
+  codes.reversed().map(code => @facing(code))
 }
 
 // Whether a letter may stand in a sequence.
