@@ -3,10 +3,10 @@
 
 pub module
 
-part proofs/reports
+part proofs/reports, proofs/turning
 
 import random { Rng }
-import ./src/alphabet { hidden, partners_of, spell }
+import ./src/alphabet { Partners, hidden, partners_of, spell }
 import ./src/background
 import ./src/dataset { Dataset, encode, is_stray, stands_for }
 import ./src/options { partners_for }
@@ -284,8 +284,11 @@ spec fn are_counts_of(
 spec fn symbol_at(sequences: [Text], letters: Alphabet, site: Site, column: Int) -> Int? {
   text = try sequences.get(site.sequence)
   if site.strand is :forward { return letters.index_of(try text.get(site.start + column)) }
-  symbol = try letters.index_of(try text.get(site.end - 1 - column))
-  Int(try (try partners_of(letters)).codes.get(symbol))
+  partner_of(try text.get(site.end - 1 - column), letters)
+}
+
+spec fn partner_of(letter: u8, letters: Alphabet) -> Int? {
+  Int(try (try partners_of(letters)).codes.get(try letters.index_of(letter)))
 }
 
 spec fn never_overlap(motifs: [Motif]) -> Bool {
