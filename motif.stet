@@ -17,8 +17,7 @@ import ./src/sites {
   mask, one_per_sequence, only_hides, word_at,
 }
 import ./src/strands {
-  as_written, is_mirror_of, is_report_of, is_standard_for, is_turned, reads_the_same,
-  report_has_same_word, standardized,
+  as_written, is_mirror_of, is_report_of, is_standard_for, is_turned, reads_the_same, standardized,
 }
 
 // What to look for, and how hard. Only `width` has no default.

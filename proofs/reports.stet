@@ -17,7 +17,6 @@ proof fn rules_carry_over(
   claim every motif in reported { is_faithful(motif, sequences, options) }
   claim count_with_room(sequences, options, reported) <= count_open(standard, options.width, found)
 
-  overlaps_carry_over(reported, found, written)
   prove every round, motif in reported { is_faithful(motif, sequences, options) } by {
     report_is_found(motif, found[round], standard, written, options)
     counts_carry_over(motif, written, sequences, options)
@@ -30,12 +29,6 @@ proof fn rules_carry_over(
   } by {
     room_carries_over(reported, found, standard, written, sequences, options, sequence)
   }
-}
-
-// All of a sequence's sites are mirrored, or none are.
-proof fn overlaps_carry_over(reported: [Motif], found: [Motif], written: Dataset) {
-  require are_reports_of(reported, found, written), never_overlap(found)
-  claim never_overlap(reported)
 }
 
 proof fn report_is_found(
@@ -56,8 +49,6 @@ proof fn report_is_found(
       and every column in 0..options.width {
         code_in(written, site, column) == code_in(standard, found.sites[index], column)
       }
-  } by {
-    report_has_same_word(site, found.sites[index], standard, written)
   }
 }
 
@@ -73,34 +64,6 @@ proof fn counts_carry_over(motif: Motif, written: Dataset, sequences: [Text], op
         code_in(written, site, column) is some(code)
           and symbol_at(sequences, options.alphabet, site, column) == Int(code)
       }
-  } by {
-    site_carries_over(site, written, sequences, options)
-  }
-}
-
-proof fn site_carries_over(site: Site, written: Dataset, sequences: [Text], options: Options) {
-  require is_encoding_of(written, sequences, options)
-  require is_open_site(written, site), site.end == site.start + options.width
-  require site.strand is :forward
-    or (written.partners is not none and not reads_the_same(written, site))
-  claim every column in 0..options.width {
-    code_in(written, site, column) is some(code)
-      and symbol_at(sequences, options.alphabet, site, column) == Int(code)
-  }
-
-  claim site.strand is :forward or may_be_reverse(site, sequences, options)
-
-  prove if site.strand is :reverse and written.partners is some(partners) {
-    every at in site.start..site.end {
-      (symbol_at(sequences, options.alphabet, site, at - site.start) == symbol_at(
-        sequences,
-        options.alphabet,
-        Site { ..site, strand: :forward },
-        at - site.start,
-      ))
-        == (written.sequences[site.sequence][at]
-          == partners.facing(written.sequences[site.sequence][site.start + site.end - 1 - at]))
-    }
   }
 }
 
@@ -122,19 +85,7 @@ proof fn room_carries_over(
   }
 
   text = sequences[sequence]
-  codes = standard.sequences[sequence]
   turned = is_turned(written, sequence)
-  prove every at in 0..text.size {
-    if is_free(
-      text[if turned { text.size - 1 - at } else { at }],
-      options.alphabet,
-      reported,
-      sequence,
-      if turned { text.size - 1 - at } else { at },
-    ) {
-      is_unmasked(codes[at], found, sequence, at)
-    }
-  }
 
   prove every start in 0..text.size + 1 - options.width {
     if every at in start..start + options.width {

@@ -31,9 +31,10 @@ pub proof fn turning_only_moves_sites(
       is_rewritten,
       options,
     )
+
+    // So both calls make the same search, and differ only in how they report it.
     found = find_motifs(standardized(first), options)
-    prove are_reports_of(before, found, first)
-    prove are_reports_of(after, found, second)
+    prove are_reports_of(before, found, first) and are_reports_of(after, found, second)
     reports_follow(before, after, found, first, second, these, is_rewritten, options.alphabet)
   }
 }
@@ -141,18 +142,6 @@ proof fn same_standard(
         options.alphabet,
         partners,
       )
-      codes_are_opposite(
-        first.sequences[sequence],
-        first.sequences[sequence],
-        text,
-        text,
-        options.alphabet,
-        partners,
-      )
-    }
-
-    prove every sequence in 0..these.size {
-      first_standard.sequences[sequence] == second_standard.sequences[sequence]
     }
   }
 }

@@ -10,9 +10,7 @@ import ./options { Options, background_for }
 import ./sampler { climb_to_peak, is_shared, min_sites, sample }
 import ./sites { Site, has_window, is_open_site, one_per_sequence }
 import ./space { Space, are_tracks_of }
-import ./strands {
-  end_to_end, first_way_round, folded, sites_survive_folding, windows_survive_joining,
-}
+import ./strands { end_to_end, first_way_round, folded, windows_survive_joining }
 
 // The score is in bits.
 pub data Find { sites: List<Site>, score: F64 }
@@ -29,7 +27,6 @@ pub fn search(dataset: Dataset, options: Options, seed: u64) -> Find? {
   joined = end_to_end(dataset, partners)
   proof windows_survive_joining(joined, dataset, partners, options.width)
   find = try search_forward(joined, options, seed)
-  proof sites_survive_folding(joined, dataset, partners, find.sites)
   sites = find.sites.map(site => folded(site, dataset))
   Find { ..find, sites: first_way_round(sites, dataset, options.width) }
 }

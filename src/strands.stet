@@ -2,7 +2,7 @@
 
 import ./alphabet { Partners, hidden }
 import ./dataset { Dataset }
-import ./sites { Site, Width, commonest, code_in, count_column, has_window, is_open, is_open_site }
+import ./sites { Site, Width, commonest, count_column, has_window, is_open }
 
 // Turns round each sequence that comes after its reverse complement. So if both strands are
 // searched, the result is the same whichever of them the caller wrote.
@@ -171,43 +171,5 @@ proof fn window_survives_joining(both: [u8], codes: [u8], partners: Partners, wi
     if is_open(both, start, start + width) { has_window(codes, width) }
   } by {
     window_folds(both, codes, partners, start, start + width)
-  }
-
-  prove every start in 0..codes.size {
-    if is_open(codes, start, start + width) { is_open(both, start, start + width) }
-  }
-}
-
-pub proof fn sites_survive_folding(
-  joined: Dataset,
-  dataset: Dataset,
-  partners: Partners,
-  sites: [Site],
-) {
-  require is_end_to_end(joined, dataset, partners),
-    every site in sites { is_open_site(joined, site) }
-  claim every site in sites {
-    if folded(site, dataset) returns moved { is_open_site(dataset, moved) }
-  }
-
-  prove every site in sites {
-    if folded(site, dataset) returns moved { is_open_site(dataset, moved) }
-  } by {
-    window_folds(
-      joined.sequences[site.sequence],
-      dataset.sequences[site.sequence],
-      partners,
-      site.start,
-      site.end,
-    )
-  }
-}
-
-pub proof fn report_has_same_word(site: Site, found: Site, standard: Dataset, written: Dataset) {
-  require is_standard_for(standard, written), is_report_of(site, found, written)
-  require is_open_site(standard, found), found.strand is :forward or standard.partners is not none
-  claim is_open_site(written, site) and site.end - site.start == found.end - found.start
-  claim every column in 0..found.end - found.start {
-    code_in(written, site, column) == code_in(standard, found, column)
   }
 }
