@@ -46,6 +46,7 @@ sequence 6 at 11
 | `width` | | How many symbols a site has |
 | `motifs` | 1 | How many to look for. You get fewer only once no two sequences have room for a site |
 | `alphabet` | `motif.dna` | Or `motif.rna`, `motif.protein`, or your own, as in `motif.Alphabet.new("01", unknown: "?")` |
+| `strands` | `:given` | Or `:both`, to let a site lie on either strand |
 | `background` | `:letters` for `motif.protein`, and otherwise `:pairs` | `:pairs` expects each letter to depend on the one before, and its shuffles keep adjacent pairs. `:letters` models and keeps only the composition |
 | `trials` | 19 | How many shuffles a motif has to beat. Noise beats them all at most once in `trials + 1` times, so use 99 for p = 0.01 |
 | `restarts`, `sweeps` | 5, 100 | How many guesses each search starts from, and how often each site is then redrawn. Raise them for a faint motif |
@@ -55,8 +56,8 @@ A background that you name always wins. If you name none, it follows the alphabe
 
 | A `Motif` has | What it is |
 |-|-|
-| `sites` | Each is `sequences[site.sequence][site.start..site.end]`. A sequence has one or none |
-| `words` | Each site's letters, spelled in the alphabet's symbols, in the sites' order |
+| `sites` | Each is `sequences[site.sequence][site.start..site.end]`, read on `site.strand`, which is `:forward` or `:reverse`. A sequence has one or none |
+| `words` | Each site's letters as read on its strand, spelled in the alphabet's symbols, in the sites' order |
 | `counts`, `symbols` | `counts[column][i]` is how many words have `symbols[i]` in that column |
 | `consensus()` | Each column's commonest symbol |
 | `score` | The log odds of these sites against no sites at all, in bits |
@@ -67,36 +68,76 @@ Pass bare letters, with no FASTA headers, gaps or line breaks. Any letter outsid
 
 These can mislead you:
 
-- **Duplicates.** Remove them first, since all that they share looks like a motif.
-- **Strands.** Only the given strand is searched, so a motif that lies on both can be reported as a blend of itself and its reverse complement.
+- **Duplicates.** Remove them first, since all that they share looks like a motif. With `:both`, a sequence and its reverse complement are duplicates too.
+- **Strands.** Unless you ask for `:both`, only the given strand is searched, so a motif that lies on both can be reported as a blend of itself and its reverse complement.
 - **Runs of one letter.** Under `:letters`, which is the default for proteins, mere runs such as QQQQQQ can convince. Name `:pairs` to allow for them.
 - **Short peptides under `:pairs`.** Below about 20 letters, few other orders keep their pairs. So the shuffles still hold the motif, and even a clear one can be unconvincing.
 - **A short motif in long sequences.** It can be missed however many copies it has, if chance also puts it in a good share of the sequences, as with 6 letters of DNA in 1,000. Trim the sequences.
 
 Time grows with the letters, the width, and each of `motifs`, `trials`, `restarts` and `sweeps`. With the defaults on four cores, a DNA motif of width 12 takes 0.5 s in 100 sequences of 500 letters, 5 s in 1,000 and 35 s in 5,000 (bench/main.stet).
 
+## Both strands
+
+A protein binds DNA whichever way round its site lies. With `strands: :both`, a site may also be on a sequence's reverse complement.
+
+```stet
+import lab/motif
+
+fn main() {
+  sequences: List<Text> = [
+    "AGATAAGCGCTT", "CGCGCTTATCTG", "TCAGATTAGCGC", "GCGCTTATCTAC", "GAGATAAGCGCA",
+  ]
+
+  for found in motif.discover(sequences, motif.Options { width: 10, strands: :both }) {
+    Console.print("{found.consensus()} is {found.verdict}")
+    for index, site in found.sites {
+      Console.print("{found.words[index]} at {site.start}..{site.end}, {site.strand}")
+    }
+  }
+}
+```
+
+```text
+AGATAAGCGC is convincing
+AGATAAGCGC at 0..10, forward
+AGATAAGCGC at 1..11, reverse
+AGATTAGCGC at 2..12, forward
+AGATAAGCGC at 0..10, reverse
+AGATAAGCGC at 1..11, forward
+```
+
+- Positions always count along the sequence as you wrote it. A site that reads the same on both strands is forward.
+- A motif is reported the way round whose consensus comes first in the alphabet's order, so you may get the reverse complement of the word that you know.
+- It doesn't matter which strand you copied a sequence from.
+- DNA and RNA have partners. For your own alphabet, list each symbol's partner, as in `motif.Alphabet.new("ACGTm1", partners: "TGCA1m")`. With protein, or any other alphabet that has none, `discover` fails with `NoPartners`.
+
+It takes about twice as long as one strand. The three searches above took 0.6 s, 6 s and 44 s, on a machine where one strand took 0.3 s, 3 s and 24 s.
+
 ## What's proved
 
 For every call of `discover` that ends without a panic:
 
-- Each column's counts add up to the number of sites, and are the counts of the letters that your sequences have at those sites. The consensus has each column's commonest symbol, or the alphabet's first in a tie.
+- Each column's counts add up to the number of sites, and are the counts of the letters that your sequences have at those sites, read on the reported strands. The words spell those same letters. The consensus has each column's commonest symbol, or the alphabet's first in a tie.
 - Each site has the width that you asked for and lies wholly inside its sequence. A motif has at least two sites, and at most one in a sequence.
-- No site overlaps a site of an earlier motif.
+- No site overlaps a site of an earlier motif, whichever strands they're on.
+- A site is only reverse if you asked for `:both`, and it reads differently on the two strands.
+- With `:both`, if you turn any of your sequences round, every motif has the same words, counts, score, shuffled scores and verdict. Its sites in those sequences cover the same letters, counted from the other end, and its other sites don't change. Nor do those in a sequence that reads the same on both strands.
 - You get as many motifs as you asked for, unless fewer than two sequences still have room. Room is `width` symbols in a row, with no ambiguous letter or reported site among them.
-- A motif and each of its trials come from the same search, with exactly your options. The motif's search gets your sequences with just the ambiguous letters and the earlier motifs' sites hidden. A trial's gets the same hidden positions, and as many of each symbol in each sequence. That the shuffles and the searches' seeds are picked at random is only tested.
+- A motif and each of its trials come from the same search, with exactly your options. The motif's search gets your sequences with just the ambiguous letters and the earlier motifs' sites hidden, and with `:both`, some of them turned round. A trial's gets the same hidden positions, the same strands to search, and as many of each symbol in each sequence. That the shuffles and the searches' seeds are picked at random is only tested.
 - Each of those searches fits its model with the background that you named, or else your alphabet's default, and each trial asks for that same kind of shuffle. What the model and the shuffle then do with it is only tested.
 - A motif has one shuffled score for each trial, and is labeled convincing exactly when its score is above them all by more than a millionth of a bit. That the scores themselves are right is only tested.
-- The call fails exactly when a sequence has a letter that the alphabet doesn't allow, and its `BadLetter` points at such a letter.
+- The call fails with `NoPartners` exactly when you ask for `:both` and the alphabet has no partners. Otherwise it fails exactly when a sequence has a letter that the alphabet doesn't allow, and its `BadLetter` points at such a letter.
 
-`Alphabet.new` accepts exactly the alphabets that have a symbol, are ASCII and have no letter twice.
+`Alphabet.new` accepts exactly the alphabets that have a symbol, are ASCII and have no letter twice, and whose partners, if any are listed, are one symbol for each symbol and mutual. It keeps the partners that you list.
 
 ## What's only tested
 
 - Planted motifs are found, even beside long repeats or when few sequences have them. It's a random search, so it can miss a faint motif, and can take a chance resemblance for a site.
+- With `:both`, a motif that's planted on either strand is found once, with its sites on the right strands. It's reported the way round whose consensus comes first, and scores the same both ways round. A pairs with T or U, and C with G.
 - Naming no background gives exactly the answer of naming your alphabet's default. With it, a word that short peptides all share convinces.
 - A search makes every restart and sweep that you ask for, and keeps its best result.
 - Scores agree with one worked out by hand and with a plain model, and `p_value()` agrees with the scores, ties included. The sampler visits each alignment as often as its score says it should.
 - Shuffles mix each stretch by itself and all the way along, keep adjacent pairs under `:pairs`, and give each allowed order equally often.
-- Noise ranks evenly among its shuffles, so it seldom convinces. With the default options it did in 18 of 300 runs, where 15 are expected (test/noise.sh).
+- Noise ranks evenly among its shuffles, so it seldom convinces. With the default options it did in 18 of 300 runs, where 15 are expected, and on both strands in 10 of 200 (test/noise.sh).
 - A seed repeats its answer, on one core or on four.
 - The search ends, and doesn't panic, with alphabets of 1 to 128 symbols. Indexes and sums that aren't proved safe are checked at run time.
