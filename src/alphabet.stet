@@ -157,6 +157,7 @@ pub fn Partners.of(self, code: u8) -> u8 {
 
 // Returns these codes as they read on the other strand.
 pub fn Partners.reverse_complement(self, codes: [u8]) -> List<u8> {
+  require every code in codes { code == hidden or code < @codes.size }
   claim result == @opposite(codes)
 
   List.filled_by(codes.size, at => @of(codes[codes.size - 1 - at]))

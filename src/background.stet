@@ -56,6 +56,8 @@ fn logs(probabilities: [F64]) -> List<F64> { probabilities.map(probability => pr
 // The natural log of the chance that the background spells this word. A chain of pairs can give a
 // word and its reverse complement different chances, so on both strands they each get the mean.
 pub fn Model.log_probability(self, word: [u8]) -> F64 {
+  require word.size >= 1, every code in word { code < @frequencies.size }
+
   forward = @log_chain(word)
   partners = @partners else return forward
   log_mean(forward, @log_chain(partners.reverse_complement(word)))
@@ -65,8 +67,6 @@ pub fn Model.log_probability(self, word: [u8]) -> F64 {
 fn log_mean(a: F64, b: F64) -> F64 { max(a, b) + ((1.0 + (-(a - b).abs()).exp()) / 2.0).ln() }
 
 fn Model.log_chain(self, word: [u8]) -> F64 {
-  require word.size >= 1, every code in word { code < @frequencies.size }
-
   var total = @log_first[word[0]]
   for at in 1..word.size { total += @log_next[word[at - 1]][word[at]] }
   total
