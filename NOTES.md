@@ -12,9 +12,11 @@ None.
 6. The comparison is fair: shuffled data has my data's composition and gaps, and is searched with the same background and strands as mine and just as hard, so noise seldom convinces.
 7. The same sequences, options and seed give the same answer.
 8. A motif has at least two sites, since one isn't a shared pattern.
-9. I get fewer motifs than I asked for only when fewer than two sequences have room for another site.
+9. I get fewer motifs than I asked for only when fewer than two sequences have room for another site. What's masked isn't room.
 10. Leaving the background out gives exactly the answer that naming my alphabet's default gives.
 11. With both strands, turning any of my sequences round changes nothing but where their sites are said to lie, and on which strand. A sequence that reads the same on both strands, taking all ambiguous letters as alike, may keep its sites where they were.
+12. With `mask_within`, no site of a later motif covers any part of an earlier motif's copy.
+13. The first motif is exactly the same with `mask_within` as without it.
 
 ## Other rules
 - Duplicate sequences each count.
@@ -28,7 +30,11 @@ None.
 - An alphabet's partners are one for each symbol, in the symbols' order, and are mutual. A symbol may be its own. Any other list, even an empty one, makes a bad alphabet.
 - Asking for `:both` with an alphabet that has no partners fails before any sequence is read.
 - A site's start and end count along the sequence as it was written, on either strand. A site whose letters read the same on both strands is forward.
-- An ambiguous letter or an earlier motif's site blocks its positions on both strands.
+- An ambiguous letter, or an earlier motif's site or masked copy, blocks its positions on both strands.
 - Of the two ways round that a motif can be written, the one reported has the consensus that's first in the alphabet's order. If the two are the same, it's the way that the search found.
 - With `:both`, the background is fitted to the unmasked sequences and their reverse complements together, and each site is picked from twice as many places, even if it reads the same on both strands.
 - With `:both`, a motif scores the same both ways round. Under `:pairs`, a word's chance depends a little on the end that it's read from, even after that fit. So the background gives a word the mean of its own chance and its reverse complement's. These means still add up to 1 over all words.
+- A copy is `width` symbols in a row, with no ambiguous letter, that differ from the reported consensus in at most `mask_within` columns. With `:both`, it's enough that their reverse complement does.
+- Copies are judged on the sequences as they were written, and not on what earlier motifs left. So they may overlap each other or any motif's sites, and may lie in a sequence where the motif has no site.
+- With `mask_within`, every position of every copy is masked just as a site is. A site is masked even if it isn't a copy. Copies add nothing to a motif's sites, words or counts.
+- `mask_within` has no upper limit. From `width` up, every run of `width` symbols is a copy, so there's no second motif.
