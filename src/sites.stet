@@ -64,7 +64,7 @@ pub fn word_at(dataset: Dataset, site: Site) -> List<u8> {
   List.filled_by(site.end - site.start, column => code_at(dataset, site, column))
 }
 
-fn code_at(dataset: Dataset, site: Site, column: Int) -> u8 {
+pub fn code_at(dataset: Dataset, site: Site, column: Int) -> u8 {
   claim code_in(dataset, site, column) == result
 
   codes = dataset.sequences[site.sequence]
