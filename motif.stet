@@ -8,6 +8,7 @@ part proofs/reports, proofs/turning
 import random { Rng }
 import ./src/alphabet { Partners, hidden, partners_of, spell }
 import ./src/background
+import ./src/copies { find_copies }
 import ./src/dataset { Dataset, encode, is_stray, stands_for }
 import ./src/options { partners_for }
 import ./src/search { are_sites_in, is_searchable, search }
@@ -27,13 +28,16 @@ pub type Options = options.Options
 pub type Positive = options.Positive
 pub type Width = sites.Width
 
+// An Int of at least 0.
+pub type Mismatches = copies.Mismatches
+
 // Either `:letters` or `:pairs`.
 pub type Background = background.Background
 
 // Either `:given` or `:both`.
 pub type Strands = options.Strands
 
-// One copy of a motif, which is `sequences[site.sequence][site.start..site.end]`, read on
+// One place where a motif lies, which is `sequences[site.sequence][site.start..site.end]`, read on
 // `site.strand`.
 pub type Site = sites.Site
 
@@ -79,8 +83,9 @@ pub type Motif {
 
 Motif is Equal
 
-// Finds up to `options.motifs` motifs, masking each one's sites before it looks for the next. It
-// stops early only when fewer than two sequences have room for a site.
+// Finds up to `options.motifs` motifs, masking each one's sites, and with `options.mask_within` its
+// copies, before it looks for the next. It stops early only when fewer than two sequences have room
+// for a site.
 pub fn discover(sequences: [Text], options: Options) -> List<Motif> fails BadLetter | NoPartners {
   spec lacks_partners = options.strands is :both and partners_of(options.alphabet) is none
 
@@ -164,6 +169,11 @@ fn find_motifs(dataset: Dataset, options: Options) -> List<Motif> {
 
     proof one_more_fair_comparison(found, motif, remaining, dataset, options)
     mask(edit remaining, motif.sites)
+    if options.mask_within is some(within) {
+      // A copy may overlap what's masked already, so this reads the whole dataset.
+      mask(edit remaining, find_copies(dataset, motif.counts, within))
+    }
+
     found.push(motif)
   }
 

@@ -1,5 +1,6 @@
 import ./alphabet { Alphabet, Partners, dna, partners_of, protein }
 import ./background { Background }
+import ./copies { Mismatches }
 import ./sites { Width }
 
 pub type Positive = Int where it >= 1
@@ -25,6 +26,10 @@ pub data Options {
   seed: Int = 0,
   // With `:both`, a site may also lie on a sequence's reverse complement.
   strands: Strands = :given,
+  // If this is set, a motif's copies are masked along with its sites. A copy is any `width` symbols
+  // in a row that differ from the consensus in at most this many columns, on a strand that's
+  // searched.
+  mask_within: Mismatches? = none,
 }
 
 // Few other orders keep a short peptide's pairs, so under `:pairs` its shuffles would still hold

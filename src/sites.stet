@@ -11,8 +11,8 @@ pub fn Strand.other(self) -> Strand {
   if self is :forward { :reverse } else { :forward }
 }
 
-// One copy of a motif, which is `sequences[sequence][start..end]`, or on the reverse strand, the
-// reverse complement of that.
+// One place where a motif lies, which is `sequences[sequence][start..end]`, or on the reverse
+// strand, the reverse complement of that.
 pub data Site { sequence: Size, start: Size, end: Size, strand: Strand = :forward }
 
 // Whether these positions are all inside the sequence, and none of them is hidden.
