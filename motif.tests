@@ -1,5 +1,5 @@
 import ./src/shuffle { shuffled }
-import ./tests/planted { noise }
+import ./tests/planted { noise, plain_copies }
 
 // Counting how often noise convinces takes hundreds of runs to show a slightly weaker trial, so
 // this repeats each search and compares exactly. It uses noise, where more effort still pays.
@@ -13,6 +13,7 @@ test "the real data and each of its shuffles get the very search that the caller
     Options { width: 6, trials: 4, sweeps: 3, seed: -3, motifs: 3, background: :letters },
     Options { width: 6, trials: 4, sweeps: 3, seed: 4, motifs: 2, alphabet: protein },
     Options { width: 6, trials: 4, sweeps: 3, seed: 5, motifs: 2, strands: :both },
+    Options { width: 6, trials: 4, sweeps: 3, seed: 6, motifs: 3, mask_within: 2 },
   )
 
   var source = random.new(1)
@@ -34,6 +35,6 @@ test "the real data and each of its shuffles get the very search that the caller
       expect search(control, asked, rng.next())?.score == motif.shuffled_scores[trial]
     }
 
-    mask(edit remaining, find.sites)
+    mask(edit remaining, find.sites + plain_copies(motif, sequences, asked))
   }
 }

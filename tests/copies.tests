@@ -65,3 +65,19 @@ test "when every run is a copy, there's no room for a second motif" {
   found = discover(with_near_copies, Options { ..plain, mask_within: each(6, 7, Int.max_value()) })
   expect found == discover(with_near_copies, plain)[..1]
 }
+
+// Sequence 4 has a copy of CCGTGA that starts on the last letter of GATTAC's site.
+test "a copy that overlaps an earlier motif's site is still masked" {
+  sequences: List<Text> = [
+    "GATTACNCCGTGA", "GATTACNCCGTGA", "GATTACNCCGTGA", "GATTACNTGATTT", "GATTACCGTGATTT",
+  ]
+
+  found = discover(sequences, Options { ..plain, motifs: 3 })
+  expect found.map(one => one.consensus()) == ["GATTAC", "CCGTGA", "TGATTT"]
+  expect discover(sequences, Options { ..plain, motifs: 3, mask_within: 0 }) == found[..2]
+}
+
+test "a site is masked even if it's too far from the consensus to be a copy" {
+  found = discover(["GATTAC", "GATTAC", "GATTAG", "GATTAT"], Options { ..plain, mask_within: 0 })
+  expect found.size == 1 and found[0].sites.size == 4
+}

@@ -1,6 +1,6 @@
-// Makes random sequences, and hides motifs in them at known places.
+// Makes random sequences, hides motifs in them at known places, and reads them plainly.
 
-import motif { Site }
+import motif { Motif, Options, Site }
 import random { Rng }
 
 pub fn noise(edit rng: Rng, count: Size, length: Size, letters: Str = "ACGT") -> List<Text> {
@@ -42,4 +42,32 @@ pub fn turned(letters: [u8]) -> List<u8> {
 pub fn read_site(sequence: [u8], site: Site) -> List<u8> {
   letters = sequence[site.start..site.end]
   if site.strand is :forward { copy letters } else { turned(letters) }
+}
+
+// Returns every run that `mask_within` has to mask, going by the letters alone.
+pub fn plain_copies(found: Motif, sequences: [Text], options: Options) -> List<Site> {
+  within = options.mask_within else return []
+  consensus = found.consensus()
+  var copies = List<Site>()
+  for sequence, text in sequences {
+    for start in 0..text.size - options.width + 1 {
+      run = text.bytes[start..start + options.width]
+      if run.any(letter => options.alphabet.index_of(letter) is none) { continue }
+      if distance(run, consensus) <= within
+          or (options.strands is :both and distance(turned(run), consensus) <= within) {
+        copies.push(Site { sequence, start, end: start + options.width })
+      }
+    }
+  }
+
+  copies
+}
+
+fn distance(run: [u8], word: [u8]) -> Int {
+  var different = 0
+  for column, letter in run {
+    if not [letter].equals_no_case_ascii([word[column]]) { different += 1 }
+  }
+
+  different
 }

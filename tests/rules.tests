@@ -2,20 +2,22 @@
 
 import motif { Alphabet, Background, Options, Strands, discover }
 import random
-import ./planted { noise, read_site, turned }
+import ./planted { noise, plain_copies, read_site, turned }
 
 type Letter = a | c | g | t | n
 type SmallWidth = Int where 1 <= it <= 5
+type FewMismatches = Int where 0 <= it <= 3
 
 test "the rules hold for any sequences" (
   letters: List<List<Letter>>,
   width: SmallWidth,
   background: Background,
   seed: Int,
+  within: FewMismatches,
 ) {
   strands = each(Strands.all)
   sequences = letters.map(sequence => sequence.map(letter => letter.name).join(""))
-  found = discover(sequences, Options {
+  options = Options {
     width,
     background,
     strands,
@@ -24,9 +26,15 @@ test "the rules hold for any sequences" (
     trials: 2,
     restarts: 2,
     sweeps: 2,
-  })
+    mask_within: each(none, some(within)),
+  }
 
-  // Each site is crossed out here, so one that overlaps it would hold an n.
+  found = discover(sequences, options)
+  first_alone = discover(sequences, Options { ..options, motifs: 1, mask_within: none })
+  expect found.first_items(1) == first_alone
+
+  // Each site and masked copy is crossed out here, so a later site that overlaps it would hold an
+  // n.
   var unused = sequences.map(sequence => copy sequence.bytes)
   for one in found {
     expect one.sites.size >= 2 and one.score.is_finite()
@@ -36,6 +44,10 @@ test "the rules hold for any sequences" (
       expect strands is :both or site.strand is :forward
       expect not unused[site.sequence][site.start..site.end].has('n')
       unused[site.sequence][site.start..site.end].fill('n')
+    }
+
+    for run in plain_copies(one, sequences, options) {
+      unused[run.sequence][run.start..run.end].fill('n')
     }
 
     expect one.shuffled_scores.size == 2

@@ -3,9 +3,9 @@
 
 import motif { Background, Options, Site, Strands, discover }
 import random
-import ./planted { noise, read_site, turned }
+import ./planted { noise, plain_copies, read_site, turned }
 
-// This is an unknown letter in proteins. Here it also crosses out earlier sites.
+// This is an unknown letter in proteins. Here it also crosses out earlier sites and copies.
 const gap: u8 = '*'
 
 fn letter_chance(sequences: [List<u8>], symbols: Str, letter: u8) -> F64 {
@@ -103,6 +103,7 @@ test "a score is the log odds of the reported sites, in bits, in what was still 
     trials: 1,
     restarts: 2,
     sweeps: 2,
+    mask_within: each(none, some(rng.below(width))),
   }
 
   var unmasked = sequences.map(sequence => copy sequence.bytes)
@@ -113,6 +114,8 @@ test "a score is the log odds of the reported sites, in bits, in what was still 
       expect (found.score - plain_odds(unmasked, swapped, options).log2()).abs() < 1e-9
     }
 
-    for site in found.sites { unmasked[site.sequence][site.start..site.end].fill(gap) }
+    for site in found.sites + plain_copies(found, sequences, options) {
+      unmasked[site.sequence][site.start..site.end].fill(gap)
+    }
   }
 }

@@ -69,6 +69,7 @@ test "turning any sequences round changes nothing but where their sites are said
     trials: 2,
     restarts: 2,
     sweeps: 2,
+    mask_within: each(none, some(rng.below(2))),
   }
 
   (before, after) = (discover(texts, options), discover(rewritten, options))
