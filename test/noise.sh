@@ -27,6 +27,17 @@ awk '
   }
 ' "$work/both"
 
+# The first motif takes the data's best chance pattern, so a second one's ranks aren't even. With the
+# first one's copies masked too, still no more than about 5 of 100 should convince.
+STET_CORES=4 "$work/noise" 100 both 2 > "$work/masked"
+awk '
+  { convincing += ($2 == "convincing") }
+  END {
+    printf "after masking copies, a second motif did in %d of %d\n", convincing, NR
+    exit !(NR == 100 && convincing <= 11)
+  }
+' "$work/masked"
+
 # A seed gives the same answer in another process, on another number of cores.
 STET_CORES=1 "$work/noise" 20 given > "$work/one"
 head -n 20 "$work/several" | cmp - "$work/one"
