@@ -3,19 +3,19 @@
 
 pub module
 
-part proofs/reports, proofs/turning
+part proofs/copies, proofs/reports, proofs/turning
 
 import random { Rng }
 import ./src/alphabet { Partners, hidden, partners_of, spell }
 import ./src/background
-import ./src/copies { find_copies }
+import ./src/copies { find_copies, is_in_copy, starts_copy }
 import ./src/dataset { Dataset, encode, is_stray, stands_for }
 import ./src/options { partners_for }
 import ./src/search { are_sites_in, is_searchable, search }
 import ./src/significance { beats, is_fair_trial, judge, shuffled_scores }
 import ./src/sites {
-  are_masked, code_in, commonest, count_column, cover, has_window, is_column_count, is_open_site,
-  mask, one_per_sequence, only_hides, word_at,
+  are_masked, code_in, commonest, count_column, cover, has_window, is_column_count,
+  is_first_commonest, is_open_site, mask, one_per_sequence, only_hides, word_at,
 }
 import ./src/strands {
   as_written, is_mirror_of, is_report_of, is_standard_for, is_turned, reads_the_same, standardized,
@@ -97,6 +97,7 @@ pub fn discover(sequences: [Text], options: Options) -> List<Motif> fails BadLet
 
   claim if fails BadLetter(bad) { is_stray(bad, sequences, options.alphabet) }
   claim if succeeds { result.size <= options.motifs and never_overlap(result) }
+  claim if succeeds { avoid_earlier_copies(result, sequences, options) }
   claim if succeeds {
     every motif in result {
       is_faithful(motif, sequences, options) and motif.sites.size >= 2
@@ -139,11 +140,12 @@ fn report(found: Motif, written: Dataset) -> Motif {
 
 fn find_motifs(dataset: Dataset, options: Options) -> List<Motif> {
   claim result.size <= options.motifs and never_overlap(result)
+  claim avoid_masked_copies(result, dataset, options)
   claim every motif in result {
     is_found_in(motif, dataset, options) and motif.sites.size >= 2
   }
 
-  claim if result.size < options.motifs { count_open(dataset, options.width, result) < 2 }
+  claim if result.size < options.motifs { count_open(dataset, options, result) < 2 }
   claim are_compared_fairly(result, dataset, options)
 
   var remaining = copy dataset
@@ -154,13 +156,14 @@ fn find_motifs(dataset: Dataset, options: Options) -> List<Motif> {
     // This is why sites never overlap: earlier ones are hidden, and a new one covers nothing
     // hidden.
     invariant every earlier in found { are_masked(remaining, earlier.sites) }
-    invariant is_left_by(remaining, dataset, found)
+    invariant is_left_by(remaining, dataset, options, found)
+    invariant avoid_masked_copies(found, dataset, options)
     invariant are_compared_fairly(found, dataset, options)
     invariant every earlier in found {
       is_found_in(earlier, dataset, options) and earlier.sites.size >= 2
     }
 
-    proof windows_carry_over(remaining, dataset, options.width, found)
+    proof windows_carry_over(remaining, dataset, options, found)
     motif = next_motif(remaining, options, edit rng) else break
     proof masks_change_no_site(motif, remaining, dataset, options)
     prove every earlier in found { are_apart(earlier.sites, motif.sites) } by {
@@ -168,6 +171,7 @@ fn find_motifs(dataset: Dataset, options: Options) -> List<Motif> {
     }
 
     proof one_more_fair_comparison(found, motif, remaining, dataset, options)
+    proof open_sites_miss_copies(found, motif, remaining, dataset, options)
     mask(edit remaining, motif.sites)
     if options.mask_within is some(within) {
       // A copy may overlap what's masked already, so this reads the whole dataset.
@@ -232,12 +236,6 @@ pub fn Motif.p_value(self) -> F64 {
 }
 
 // The claims above are written in terms of these definitions.
-
-spec fn is_first_commonest(column: [Int], symbol: Int) -> Bool {
-  column.get(symbol) is some(most) and every other, count in column {
-    if other < symbol { count < most } else { count <= most }
-  }
-}
 
 spec fn is_faithful(motif: Motif, sequences: [Text], options: Options) -> Bool {
   lie_inside(motif.sites, sequences, options.width)
@@ -314,23 +312,64 @@ spec fn are_apart(these: [Site], those: [Site]) -> Bool {
   }
 }
 
-// How many sequences could take one more site, beside those of these motifs.
+spec fn avoid_earlier_copies(motifs: [Motif], sequences: [Text], options: Options) -> Bool {
+  every later in 0..motifs.size {
+    every earlier in 0..later {
+      every site in motifs[later].sites {
+        sequences.get(site.sequence) is some(text) and every at in site.start..site.end {
+          not has_copy_over(text, motifs[earlier], options, at)
+        }
+      }
+    }
+  }
+}
+
+spec fn has_copy_over(text: Str, motif: Motif, options: Options, at: Int) -> Bool {
+  opaque
+  any start in at + 1 - options.width..at + 1 { has_copy_at(text, motif, options, start) }
+}
+
+// Nothing counts as a copy without `mask_within`.
+spec fn has_copy_at(text: Str, motif: Motif, options: Options, start: Int) -> Bool {
+  within = options.mask_within else return false
+  letters = options.alphabet
+  end = start + options.width
+  columns = range_list(0, options.width)
+  0 <= start
+    and end <= text.size
+    and (every at in start..end { letters.index_of(text[at]) is not none })
+    and (columns.count(column => differs(motif, column, letters.index_of(text[start + column])))
+        <= within
+      or (options.strands is :both
+        and columns.count(
+          column => differs(motif, column, partner_of(text[end - 1 - column], letters))
+        ) <= within))
+}
+
+// Whether the consensus has some other symbol in this column.
+spec fn differs(motif: Motif, column: Int, symbol: Int?) -> Bool {
+  not (motif.counts.get(column) is some(counts)
+    and symbol is some(index)
+    and is_first_commonest(counts, index))
+}
+
+// How many sequences could take one more site, beside these motifs' sites and masked copies.
 spec fn count_with_room(sequences: [Text], options: Options, motifs: [Motif]) -> Int {
   range_list(0, sequences.size).count(sequence => has_room(sequences, options, motifs, sequence))
 }
 
 spec fn has_room(sequences: [Text], options: Options, motifs: [Motif], sequence: Int) -> Bool {
   sequences.get(sequence) is some(text) and any start in 0..text.size + 1 - options.width {
-    every at in start..start + options.width {
-      is_free(text[at], options.alphabet, motifs, sequence, at)
-    }
+    every at in start..start + options.width { is_free(text, options, motifs, sequence, at) }
   }
 }
 
-// Whether the letter at this position is one of the symbols, and isn't in any motif's site.
-spec fn is_free(letter: u8, letters: Alphabet, motifs: [Motif], sequence: Int, at: Int) -> Bool {
-  letters.index_of(letter) is not none
-    and every motif in motifs { not cover(motif.sites, sequence, at) }
+// Whether the letter at this position is one of the symbols, and isn't in any motif's site or
+// masked copy.
+spec fn is_free(text: Str, options: Options, motifs: [Motif], sequence: Int, at: Int) -> Bool {
+  options.alphabet.index_of(text[at]) is not none and every motif in motifs {
+    not cover(motif.sites, sequence, at) and not has_copy_over(text, motif, options, at)
+  }
 }
 
 // Whether the dataset is the caller's sequences, with just their ambiguous letters hidden, and has
@@ -367,26 +406,68 @@ spec fn differ_only_in_sites(a: Motif, b: Motif) -> Bool {
 }
 
 // This is like `count_with_room`, but about codes and not the caller's letters.
-spec fn count_open(dataset: Dataset, width: Int, motifs: [Motif]) -> Int {
+spec fn count_open(dataset: Dataset, options: Options, motifs: [Motif]) -> Int {
   range_list(0, dataset.sequences.size)
-    .count(sequence => has_open_run(dataset, width, motifs, sequence))
+    .count(sequence => has_open_run(dataset, options, motifs, sequence))
 }
 
-spec fn has_open_run(dataset: Dataset, width: Int, motifs: [Motif], sequence: Int) -> Bool {
-  dataset.sequences.get(sequence) is some(codes) and any start in 0..codes.size + 1 - width {
-    every at in start..start + width { is_unmasked(codes[at], motifs, sequence, at) }
+spec fn has_open_run(dataset: Dataset, options: Options, motifs: [Motif], sequence: Int) -> Bool {
+  dataset.sequences.get(sequence) is some(codes)
+    and any start in 0..codes.size + 1 - options.width {
+      every at in start..start + options.width {
+        is_unmasked(dataset, options, motifs, sequence, at)
+      }
+    }
+}
+
+spec fn is_unmasked(
+  dataset: Dataset,
+  options: Options,
+  motifs: [Motif],
+  sequence: Int,
+  at: Int,
+) -> Bool {
+  dataset.sequences[sequence][at] != hidden and every motif in motifs {
+    not cover(motif.sites, sequence, at)
+      and not masks_copy_over(dataset, motif, options, sequence, at)
   }
 }
 
-spec fn is_unmasked(code: u8, motifs: [Motif], sequence: Int, at: Int) -> Bool {
-  code != hidden and every motif in motifs { not cover(motif.sites, sequence, at) }
+// These two are like `has_copy_over` and `avoid_earlier_copies`, but about codes.
+spec fn masks_copy_over(
+  dataset: Dataset,
+  motif: Motif,
+  options: Options,
+  sequence: Int,
+  at: Int,
+) -> Bool {
+  options.mask_within is some(within)
+    and dataset.sequences.get(sequence) is some(codes)
+    and is_in_copy(codes, dataset.partners, motif.counts, within, at)
 }
 
-// Whether `remaining` is the dataset, with just these motifs' sites hidden too.
-spec fn is_left_by(remaining: Dataset, dataset: Dataset, motifs: [Motif]) -> Bool {
+spec fn avoid_masked_copies(motifs: [Motif], dataset: Dataset, options: Options) -> Bool {
+  every later in 0..motifs.size {
+    every earlier in 0..later {
+      every site in motifs[later].sites {
+        every at in site.start..site.end {
+          not masks_copy_over(dataset, motifs[earlier], options, site.sequence, at)
+        }
+      }
+    }
+  }
+}
+
+// Whether `remaining` is the dataset, with just these motifs' sites and masked copies hidden too.
+spec fn is_left_by(
+  remaining: Dataset,
+  dataset: Dataset,
+  options: Options,
+  motifs: [Motif],
+) -> Bool {
   only_hides(dataset, remaining) and every sequence, codes in remaining.sequences {
     every at, code in codes {
-      (code != hidden) == is_unmasked(dataset.sequences[sequence][at], motifs, sequence, at)
+      (code != hidden) == is_unmasked(dataset, options, motifs, sequence, at)
     }
   }
 }
@@ -396,7 +477,7 @@ spec fn are_compared_fairly(motifs: [Motif], dataset: Dataset, options: Options)
   opaque
   every round, motif in motifs {
     any remaining: Dataset {
-      is_left_by(remaining, dataset, motifs[..round])
+      is_left_by(remaining, dataset, options, motifs[..round])
         and is_fair_comparison(motif, remaining, options)
     }
   }
@@ -457,12 +538,17 @@ proof fn masks_change_no_site(
 }
 
 // A run of unmasked positions in the dataset is an open window in what remains.
-proof fn windows_carry_over(remaining: Dataset, dataset: Dataset, width: Width, motifs: [Motif]) {
-  require is_left_by(remaining, dataset, motifs)
-  claim is_searchable(remaining, width) == (count_open(dataset, width, motifs) >= 2)
+proof fn windows_carry_over(
+  remaining: Dataset,
+  dataset: Dataset,
+  options: Options,
+  motifs: [Motif],
+) {
+  require is_left_by(remaining, dataset, options, motifs)
+  claim is_searchable(remaining, options.width) == (count_open(dataset, options, motifs) >= 2)
 
   prove every sequence, codes in remaining.sequences {
-    has_window(codes, width) == has_open_run(dataset, width, motifs, sequence)
+    has_window(codes, options.width) == has_open_run(dataset, options, motifs, sequence)
   }
 }
 
@@ -475,7 +561,7 @@ proof fn one_more_fair_comparison(
   options: Options,
 ) {
   require are_compared_fairly(earlier, dataset, options)
-  require is_left_by(remaining, dataset, earlier)
+  require is_left_by(remaining, dataset, options, earlier)
   require is_fair_comparison(motif, remaining, options)
   claim are_compared_fairly(earlier + [motif], dataset, options)
 }

@@ -13,18 +13,21 @@ proof fn rules_carry_over(
   require is_encoding_of(written, sequences, options), is_standard_for(standard, written)
   require are_reports_of(reported, found, written), never_overlap(found)
   require every motif in found { is_found_in(motif, standard, options) }
-  claim never_overlap(reported)
+  require avoid_masked_copies(found, standard, options)
+  require options.strands is :given or written.partners is not none
+  claim never_overlap(reported) and avoid_earlier_copies(reported, sequences, options)
   claim every motif in reported { is_faithful(motif, sequences, options) }
-  claim count_with_room(sequences, options, reported) <= count_open(standard, options.width, found)
+  claim count_with_room(sequences, options, reported) <= count_open(standard, options, found)
 
   prove every round, motif in reported { is_faithful(motif, sequences, options) } by {
     report_is_found(motif, found[round], standard, written, options)
     counts_carry_over(motif, written, sequences, options)
   }
 
+  copies_carry_over(reported, found, standard, written, sequences, options)
   prove every sequence in 0..sequences.size {
     if has_room(sequences, options, reported, sequence) {
-      has_open_run(standard, options.width, found, sequence)
+      has_open_run(standard, options, found, sequence)
     }
   } by {
     room_carries_over(reported, found, standard, written, sequences, options, sequence)
@@ -80,23 +83,22 @@ proof fn room_carries_over(
 ) {
   require is_encoding_of(written, sequences, options), is_standard_for(standard, written)
   require are_reports_of(reported, found, written), 0 <= sequence < sequences.size
+  require have_same_copies(reported, found, standard, written, sequences, options)
   claim if has_room(sequences, options, reported, sequence) {
-    has_open_run(standard, options.width, found, sequence)
+    has_open_run(standard, options, found, sequence)
   }
 
   text = sequences[sequence]
   turned = is_turned(written, sequence)
 
   prove every start in 0..text.size + 1 - options.width {
-    if every at in start..start + options.width {
-      is_free(text[at], options.alphabet, reported, sequence, at)
-    } {
-      has_open_run(standard, options.width, found, sequence)
+    if every at in start..start + options.width { is_free(text, options, reported, sequence, at) } {
+      has_open_run(standard, options, found, sequence)
     }
   } by {
     run_is_open(
       standard,
-      options.width,
+      options,
       found,
       sequence,
       if turned { text.size - start - options.width } else { start },
@@ -104,12 +106,18 @@ proof fn room_carries_over(
   }
 }
 
-proof fn run_is_open(dataset: Dataset, width: Width, motifs: [Motif], sequence: Int, start: Int) {
+proof fn run_is_open(
+  dataset: Dataset,
+  options: Options,
+  motifs: [Motif],
+  sequence: Int,
+  start: Int,
+) {
   require 0 <= sequence < dataset.sequences.size,
-    0 <= start <= dataset.sequences[sequence].size - width
-  require every at in start..start + width {
-    is_unmasked(dataset.sequences[sequence][at], motifs, sequence, at)
+    0 <= start <= dataset.sequences[sequence].size - options.width
+  require every at in start..start + options.width {
+    is_unmasked(dataset, options, motifs, sequence, at)
   }
 
-  claim has_open_run(dataset, width, motifs, sequence)
+  claim has_open_run(dataset, options, motifs, sequence)
 }

@@ -1,19 +1,59 @@
 // Finds every run of symbols that's close to a motif's consensus, so that it can be masked.
 
+import ./alphabet { Partners }
 import ./dataset { Dataset }
-import ./sites { Site, code_at, commonest, open_starts }
+import ./sites {
+  Site, code_at, code_in, commonest, cover, is_first_commonest, is_open, open_starts,
+}
 
 pub type Mismatches = Int where it >= 0
 
 // Returns where each copy of the motif with these counts lies. Copies may overlap. A mask blocks
 // both strands, so each is given once, as forward, whichever strand is close.
 pub fn find_copies(dataset: Dataset, counts: [List<Int>], within: Mismatches) -> List<Site> {
+  claim every sequence, codes in dataset.sequences {
+    every at in 0..codes.size {
+      cover(result, sequence, at) == is_in_copy(codes, dataset.partners, counts, within, at)
+    }
+  }
+
   consensus = counts.map(column => commonest(column))
+  prove is_consensus(consensus, counts)
   var copies = List<Site>()
   for sequence, codes in dataset.sequences {
-    for start in open_starts(codes, consensus.size) {
+    invariant every run in copies { is_copy(run, dataset, counts, within) }
+    invariant every earlier in 0..sequence {
+      every start in 0..dataset.sequences[earlier].size {
+        if starts_copy(dataset.sequences[earlier], dataset.partners, counts, within, start) {
+          any run in copies { run.sequence == earlier and run.start == start }
+        }
+      }
+    }
+
+    starts = open_starts(codes, consensus.size)
+    for index, start in starts {
+      invariant every run in copies { is_copy(run, dataset, counts, within) }
+      invariant every earlier in 0..sequence {
+        every from in 0..dataset.sequences[earlier].size {
+          if starts_copy(dataset.sequences[earlier], dataset.partners, counts, within, from) {
+            any run in copies { run.sequence == earlier and run.start == from }
+          }
+        }
+      }
+
+      invariant every from in starts[..index] {
+        if starts_copy(codes, dataset.partners, counts, within, from) {
+          any run in copies { run.sequence == sequence and run.start == from }
+        }
+      }
+
       run = Site { sequence, start, end: start + consensus.size }
-      if fewest_mismatches(dataset, run, consensus) <= within { copies.push(run) }
+      fewest = fewest_mismatches(dataset, run, consensus)
+      prove (fewest <= within) == starts_copy(codes, dataset.partners, counts, within, start) by {
+        distance_decides(dataset, run, consensus, counts, within)
+      }
+
+      if fewest <= within { copies.push(run) }
     }
   }
 
@@ -21,16 +61,104 @@ pub fn find_copies(dataset: Dataset, counts: [List<Int>], within: Mismatches) ->
 }
 
 fn fewest_mismatches(dataset: Dataset, run: Site, consensus: [Size]) -> Int {
+  claim result == least_distance(dataset, run, consensus)
+
   forward = mismatches(dataset, run, consensus)
   if dataset.partners is none { return forward }
   min(forward, mismatches(dataset, Site { ..run, strand: :reverse }, consensus))
 }
 
 fn mismatches(dataset: Dataset, run: Site, consensus: [Size]) -> Int {
+  claim result == distance(dataset, run, consensus)
+
   var count = 0
   for column, symbol in consensus {
+    invariant count
+      == range_list(0, column).count(before => differs(dataset, run, consensus, before))
+
     if code_at(dataset, run, column) != symbol { count += 1 }
   }
 
   count
+}
+
+// The claims above are written in terms of these definitions.
+
+pub spec fn is_in_copy(
+  codes: [u8],
+  partners: Partners?,
+  counts: [List<Int>],
+  within: Int,
+  at: Int,
+) -> Bool {
+  opaque
+  any start in at + 1 - counts.size..at + 1 { starts_copy(codes, partners, counts, within, start) }
+}
+
+pub spec fn starts_copy(
+  codes: [u8],
+  partners: Partners?,
+  counts: [List<Int>],
+  within: Int,
+  start: Int,
+) -> Bool {
+  end = start + counts.size
+  columns = range_list(0, counts.size)
+  is_open(codes, start, end)
+    and (columns.count(column => not agrees(counts, column, codes.get(start + column))) <= within
+      or (partners is some(paired)
+        and columns.count(
+          column => not agrees(
+            counts,
+            column,
+            codes.get(end - 1 - column).map(code => paired.facing(code)),
+          )
+        ) <= within))
+}
+
+pub spec fn agrees(counts: [List<Int>], column: Int, code: u8?) -> Bool {
+  counts.get(column) is some(tally) and code is some(symbol) and is_first_commonest(tally, symbol)
+}
+
+spec fn is_copy(run: Site, dataset: Dataset, counts: [List<Int>], within: Int) -> Bool {
+  run.end == run.start + counts.size
+    and dataset.sequences.get(run.sequence) is some(codes)
+    and starts_copy(codes, dataset.partners, counts, within, run.start)
+}
+
+spec fn is_consensus(consensus: [Size], counts: [List<Int>]) -> Bool {
+  consensus.size == counts.size
+    and every column, symbol in consensus { is_first_commonest(counts[column], symbol) }
+}
+
+spec fn least_distance(dataset: Dataset, run: Site, consensus: [Size]) -> Int {
+  forward = distance(dataset, run, consensus)
+  if dataset.partners is none { return forward }
+  min(forward, distance(dataset, Site { ..run, strand: :reverse }, consensus))
+}
+
+spec fn distance(dataset: Dataset, run: Site, consensus: [Size]) -> Int {
+  range_list(0, consensus.size).count(column => differs(dataset, run, consensus, column))
+}
+
+spec fn differs(dataset: Dataset, run: Site, consensus: [Size], column: Int) -> Bool {
+  not (code_in(dataset, run, column) is some(code)
+    and consensus.get(column) is some(symbol)
+    and code == symbol)
+}
+
+proof fn distance_decides(
+  dataset: Dataset,
+  run: Site,
+  consensus: [Size],
+  counts: [List<Int>],
+  within: Int,
+) {
+  require is_consensus(consensus, counts),
+    run.strand is :forward,
+    run.end == run.start + counts.size
+  require run.sequence < dataset.sequences.size,
+    is_open(dataset.sequences[run.sequence], run.start, run.end)
+  claim (least_distance(dataset, run, consensus) <= within)
+    == starts_copy(dataset.sequences[run.sequence], dataset.partners, counts, within, run.start)
 }

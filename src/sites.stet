@@ -87,6 +87,12 @@ pub fn commonest(counts: [Int]) -> Size {
   counts.find_max_by(count => count) else panic("an alphabet has a symbol")
 }
 
+pub spec fn is_first_commonest(column: [Int], symbol: Int) -> Bool {
+  column.get(symbol) is some(most) and every other, count in column {
+    if other < symbol { count < most } else { count <= most }
+  }
+}
+
 pub spec fn is_column_count(counts: [Int], dataset: Dataset, sites: [Site], column: Int) -> Bool {
   counts.size == dataset.symbol_count and every symbol, count in counts {
     count == sites.count(site => has_symbol(dataset, site, column, symbol))
