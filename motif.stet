@@ -3,7 +3,7 @@
 
 pub module
 
-part proofs/copies, proofs/reports, proofs/turning
+part proofs/copies, proofs/first, proofs/reports, proofs/turning
 
 import random { Rng }
 import ./src/alphabet { Partners, hidden, partners_of, spell }
@@ -147,6 +147,8 @@ fn find_motifs(dataset: Dataset, options: Options) -> List<Motif> {
 
   claim if result.size < options.motifs { count_open(dataset, options, result) < 2 }
   claim are_compared_fairly(result, dataset, options)
+  claim first_motif(dataset, options) returns _
+    and identical(result.first(), first_motif(dataset, options))
 
   var remaining = copy dataset
   var found = List<Motif>(), rng = random.new(options.seed)
@@ -159,6 +161,13 @@ fn find_motifs(dataset: Dataset, options: Options) -> List<Motif> {
     invariant is_left_by(remaining, dataset, options, found)
     invariant avoid_masked_copies(found, dataset, options)
     invariant are_compared_fairly(found, dataset, options)
+    invariant if round == 0 {
+      remaining == dataset and identical(rng, random.new(options.seed))
+    } else {
+      first_motif(dataset, options) returns _
+        and identical(found.first(), first_motif(dataset, options))
+    }
+
     invariant every earlier in found {
       is_found_in(earlier, dataset, options) and earlier.sites.size >= 2
     }
