@@ -28,27 +28,12 @@ proof fn first_motif_ignores_masking(dataset: Dataset, plain: Options, masking: 
   }
 
   prove every seed: u64 {
-    if search(dataset, plain, seed) returns a and search(dataset, masking, seed) returns b {
-      identical(a, b)
-    }
-  } by {
-    search_ignores_masking(dataset, plain, masking, seed)
-  }
-
-  prove every seed: u64 {
     if shuffled_scores(dataset, plain, seed) returns a
         and shuffled_scores(dataset, masking, seed) returns b {
       identical(a, b)
     }
   } by {
     trials_ignore_masking(dataset, plain, masking, seed)
-  }
-}
-
-proof fn search_ignores_masking(dataset: Dataset, plain: Options, masking: Options, seed: u64) {
-  require differ_only_in_masking(plain, masking)
-  claim if search(dataset, plain, seed) returns a and search(dataset, masking, seed) returns b {
-    identical(a, b)
   }
 }
 

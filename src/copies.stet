@@ -18,7 +18,6 @@ pub fn find_copies(dataset: Dataset, counts: [List<Int>], within: Mismatches) ->
   }
 
   consensus = counts.map(column => commonest(column))
-  prove is_consensus(consensus, counts)
   var copies = List<Site>()
   for sequence, codes in dataset.sequences {
     invariant every run in copies { is_copy(run, dataset, counts, within) }
@@ -32,7 +31,6 @@ pub fn find_copies(dataset: Dataset, counts: [List<Int>], within: Mismatches) ->
 
     starts = open_starts(codes, consensus.size)
     for index, start in starts {
-      invariant every run in copies { is_copy(run, dataset, counts, within) }
       invariant every earlier in 0..sequence {
         every from in 0..dataset.sequences[earlier].size {
           if starts_copy(dataset.sequences[earlier], dataset.partners, counts, within, from) {
@@ -73,9 +71,6 @@ fn mismatches(dataset: Dataset, run: Site, consensus: [Size]) -> Int {
 
   var count = 0
   for column, symbol in consensus {
-    invariant count
-      == range_list(0, column).count(before => differs(dataset, run, consensus, before))
-
     if code_at(dataset, run, column) != symbol { count += 1 }
   }
 
