@@ -22,36 +22,24 @@ pub fn find_copies(dataset: Dataset, counts: [List<Int>], within: Mismatches) ->
   for sequence, codes in dataset.sequences {
     invariant every run in copies { is_copy(run, dataset, counts, within) }
     invariant every earlier in 0..sequence {
-      every start in 0..dataset.sequences[earlier].size {
-        if starts_copy(dataset.sequences[earlier], dataset.partners, counts, within, start) {
-          any run in copies { run.sequence == earlier and run.start == start }
-        }
-      }
+      are_all_listed(copies, dataset, counts, within, earlier)
     }
 
     starts = open_starts(codes, consensus.size)
     for index, start in starts {
       invariant every earlier in 0..sequence {
-        every from in 0..dataset.sequences[earlier].size {
-          if starts_copy(dataset.sequences[earlier], dataset.partners, counts, within, from) {
-            any run in copies { run.sequence == earlier and run.start == from }
-          }
-        }
+        are_all_listed(copies, dataset, counts, within, earlier)
       }
 
       invariant every from in starts[..index] {
         if starts_copy(codes, dataset.partners, counts, within, from) {
-          any run in copies { run.sequence == sequence and run.start == from }
+          is_listed(copies, sequence, from)
         }
       }
 
       run = Site { sequence, start, end: start + consensus.size }
-      fewest = fewest_mismatches(dataset, run, consensus)
-      prove (fewest <= within) == starts_copy(codes, dataset.partners, counts, within, start) by {
-        distance_decides(dataset, run, consensus, counts, within)
-      }
-
-      if fewest <= within { copies.push(run) }
+      proof distance_decides(dataset, run, consensus, counts, within)
+      if fewest_mismatches(dataset, run, consensus) <= within { copies.push(run) }
     }
   }
 
@@ -111,7 +99,8 @@ pub spec fn starts_copy(
         ) <= within))
 }
 
-pub spec fn agrees(counts: [List<Int>], column: Int, code: u8?) -> Bool {
+// Whether this is the consensus's symbol in that column.
+spec fn agrees(counts: [List<Int>], column: Int, code: u8?) -> Bool {
   counts.get(column) is some(tally) and code is some(symbol) and is_first_commonest(tally, symbol)
 }
 
@@ -119,6 +108,25 @@ spec fn is_copy(run: Site, dataset: Dataset, counts: [List<Int>], within: Int) -
   run.end == run.start + counts.size
     and dataset.sequences.get(run.sequence) is some(codes)
     and starts_copy(codes, dataset.partners, counts, within, run.start)
+}
+
+// Whether each of this sequence's copies is among the runs.
+spec fn are_all_listed(
+  runs: [Site],
+  dataset: Dataset,
+  counts: [List<Int>],
+  within: Int,
+  sequence: Int,
+) -> Bool {
+  dataset.sequences.get(sequence) is some(codes) and every start in 0..codes.size {
+    if starts_copy(codes, dataset.partners, counts, within, start) {
+      is_listed(runs, sequence, start)
+    }
+  }
+}
+
+spec fn is_listed(runs: [Site], sequence: Int, start: Int) -> Bool {
+  any run in runs { run.sequence == sequence and run.start == start }
 }
 
 spec fn is_consensus(consensus: [Size], counts: [List<Int>]) -> Bool {
