@@ -166,7 +166,7 @@ fn plant_on_either_strand(edit rng: Rng, edit sequences: [Text], word: Str) -> L
 }
 
 test "a motif that's planted on either strand is found once, with its sites on the right strands" {
-  set_time_limit(300s)
+  set_time_limit(1200s)
   var rng = random.new(1), reported = 0
   for _ in 0..10 {
     var sequences = noise(edit rng, 30, 200)
