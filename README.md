@@ -45,10 +45,11 @@ sequence 6 at 11
 |-|-|-|
 | `width` | | How many symbols a site has |
 | `motifs` | 1 | How many to look for. You get fewer only once no two sequences have room for a site |
+| `mask_within` | none | A number of mismatches, from 0 up. Each motif's copies that are this close to its consensus are masked along with its sites |
 | `alphabet` | `motif.dna` | Or `motif.rna`, `motif.protein`, or your own, as in `motif.Alphabet.new("01", unknown: "?")` |
 | `strands` | `:given` | Or `:both`, to let a site lie on either strand |
 | `background` | `:letters` for `motif.protein`, and otherwise `:pairs` | `:pairs` expects each letter to depend on the one before, and its shuffles keep adjacent pairs. `:letters` models and keeps only the composition |
-| `trials` | 19 | How many shuffles a motif has to beat. Noise beats them all at most once in `trials + 1` times, so use 99 for p = 0.01 |
+| `trials` | 19 | How many shuffles a motif has to beat. Noise beats them all at most once in `trials + 1` times, so use 99 for p = 0.01. A large `mask_within` can upset that for later motifs |
 | `restarts`, `sweeps` | 5, 100 | How many guesses each search starts from, and how often each site is then redrawn. Raise them for a faint motif |
 | `seed` | 0 | The same seed gives the same answer |
 
@@ -69,6 +70,7 @@ Pass bare letters, with no FASTA headers, gaps or line breaks. Any letter outsid
 These can mislead you:
 
 - **Duplicates.** Remove them first, since all that they share looks like a motif. With `:both`, a sequence and its reverse complement are duplicates too.
+- **Several copies in a sequence.** Only one of them is a site. Without `mask_within` the rest aren't masked, so the motif comes back as your next one.
 - **Strands.** Unless you ask for `:both`, only the given strand is searched, so a motif that lies on both can be reported as a blend of itself and its reverse complement.
 - **Runs of one letter.** Under `:letters`, which is the default for proteins, mere runs such as QQQQQQ can convince. Name `:pairs` to allow for them.
 - **Short peptides under `:pairs`.** Below about 20 letters, few other orders keep their pairs. So the shuffles still hold the motif, and even a clear one can be unconvincing.
@@ -113,6 +115,32 @@ AGATAAGCGC at 1..11, forward
 
 It takes about twice as long as one strand. The three searches above took 0.6 s, 6 s and 44 s, on a machine where one strand took 0.3 s, 3 s and 24 s.
 
+## Masking copies
+
+An enhancer often holds several copies of one motif. Set `mask_within` to mask them all before the next motif is looked for.
+
+```stet
+import lab/motif
+
+fn main() {
+  sequences: List<Text> = [
+    "GATTACNGATTAGNCCGTGG", "GATTACNGATTAGNCCGTGA", "GATTACNGATTAG", "GATTAC",
+  ]
+
+  options = motif.Options { width: 6, motifs: 2, background: :letters, mask_within: 1 }
+  for found in motif.discover(sequences, options) { Console.print(found.consensus()) }
+}
+```
+
+This prints GATTAC and then CCGTGA. Without `mask_within`, the second motif is GATTAG.
+
+- A copy is any `width` symbols in a row, with no ambiguous letter, that differ from the motif's consensus in at most `mask_within` columns. With `:both`, it's enough that their reverse complement does.
+- Copies may overlap each other or any motif's sites, and may lie in a sequence where the motif has no site. They're masked whether or not the motif convinced, and aren't reported.
+- A site is always masked, even if it's too far from the consensus to be a copy.
+- **Keep it small,** such as 1 or 2 for a width of 10. From about a third of the width, much of your DNA is a copy by chance, and later verdicts are less sure. A faint motif may not convince, and at half the width, noise convinced two or three times as often as it should.
+
+It adds no time or memory that shows beside the search's.
+
 ## What's proved
 
 For every call of `discover` that ends without a panic:
@@ -120,10 +148,12 @@ For every call of `discover` that ends without a panic:
 - Each column's counts add up to the number of sites, and are the counts of the letters that your sequences have at those sites, read on the reported strands. The words spell those same letters. The consensus has each column's commonest symbol, or the alphabet's first in a tie.
 - Each site has the width that you asked for and lies wholly inside its sequence. A motif has at least two sites, and at most one in a sequence.
 - No site overlaps a site of an earlier motif, whichever strands they're on.
+- With `mask_within`, no site covers any part of an earlier motif's copy.
+- The first motif is exactly the same whatever `mask_within` is, or if you leave it out.
 - A site is only reverse if you asked for `:both`, and it reads differently on the two strands.
 - With `:both`, if you turn any of your sequences round, every motif has the same words, counts, score, shuffled scores and verdict. Its sites in those sequences cover the same letters, counted from the other end, and its other sites don't change. Nor do those in a sequence that reads the same on both strands.
-- You get as many motifs as you asked for, unless fewer than two sequences still have room. Room is `width` symbols in a row, with no ambiguous letter or reported site among them.
-- A motif and each of its trials come from the same search, with exactly your options. The motif's search gets your sequences with just the ambiguous letters and the earlier motifs' sites hidden, and with `:both`, some of them turned round. A trial's gets the same hidden positions, the same strands to search, and as many of each symbol in each sequence. That the shuffles and the searches' seeds are picked at random is only tested.
+- You get as many motifs as you asked for, unless fewer than two sequences still have room. Room is `width` symbols in a row, with no ambiguous letter or reported site among them, and with `mask_within`, no part of a copy.
+- A motif and each of its trials come from the same search, with exactly your options. The motif's search gets your sequences with just the ambiguous letters, the earlier motifs' sites and, with `mask_within`, their copies hidden, and with `:both`, some of them turned round. A trial's gets the same hidden positions, the same strands to search, and as many of each symbol in each sequence. That the shuffles and the searches' seeds are picked at random is only tested.
 - Each of those searches fits its model with the background that you named, or else your alphabet's default, and each trial asks for that same kind of shuffle. What the model and the shuffle then do with it is only tested.
 - A motif has one shuffled score for each trial, and is labeled convincing exactly when its score is above them all by more than a millionth of a bit. That the scores themselves are right is only tested.
 - The call fails with `NoPartners` exactly when you ask for `:both` and the alphabet has no partners. Otherwise it fails exactly when a sequence has a letter that the alphabet doesn't allow, and its `BadLetter` points at such a letter.
@@ -134,10 +164,11 @@ For every call of `discover` that ends without a panic:
 
 - Planted motifs are found, even beside long repeats or when few sequences have them. It's a random search, so it can miss a faint motif, and can take a chance resemblance for a site.
 - With `:both`, a motif that's planted on either strand is found once, with its sites on the right strands. It's reported the way round whose consensus comes first, and scores the same both ways round. A pairs with T or U, and C with G.
+- With `mask_within`, a motif that's planted three times in each sequence is found once, and another planted motif comes second (test/copies.sh).
 - Naming no background gives exactly the answer of naming your alphabet's default. With it, a word that short peptides all share convinces.
 - A search makes every restart and sweep that you ask for, and keeps its best result.
 - Scores agree with one worked out by hand and with a plain model, and `p_value()` agrees with the scores, ties included. The sampler visits each alignment as often as its score says it should.
 - Shuffles mix each stretch by itself and all the way along, keep adjacent pairs under `:pairs`, and give each allowed order equally often.
-- Noise ranks evenly among its shuffles, so it seldom convinces. With the default options it did in 18 of 300 runs, where 15 are expected, and on both strands in 10 of 200 (test/noise.sh).
+- Noise ranks evenly among its shuffles, so it seldom convinces. With the default options it did in 18 of 300 runs, where 15 are expected, and on both strands in 10 of 200. With `mask_within` 2 and a width of 8, a second motif did in 2 of 100 (test/noise.sh).
 - A seed repeats its answer, on one core or on four.
 - The search ends, and doesn't panic, with alphabets of 1 to 128 symbols. Indexes and sums that aren't proved safe are checked at run time.
