@@ -11,6 +11,7 @@ pub type Mismatches = Int where it >= 0
 // Returns where each copy of the motif with these counts lies. Copies may overlap. A mask blocks
 // both strands, so each is given once, as forward, whichever strand is close.
 pub fn find_copies(dataset: Dataset, counts: [List<Int>], within: Mismatches) -> List<Site> {
+  require counts.size >= 1
   claim every sequence, codes in dataset.sequences {
     every at in 0..codes.size {
       cover(result, sequence, at) == is_in_copy(codes, dataset.partners, counts, within, at)
