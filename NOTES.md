@@ -1,7 +1,7 @@
 # Notes
 
 ## Open questions
-- Should a later motif's shuffles also be kept free of an earlier motif's copies? Today they aren't, since they're to treat masked copies just as they treat sites. But what's left of the real data has no copies, and its shuffles can make new ones. That skews the comparison in rule 6 once `mask_within` is large enough to mask much of the data by chance. At half the width, a second motif in noise convinced in 8% of runs on small sets and 13% on larger ones (at worst 7 of 30), where 5% is expected. At about a third of the width, on large sets, the shuffles nearly always beat noise, so a faint motif may not convince.
+- Should a later motif's shuffles also be kept free of an earlier motif's copies? Today they aren't, since they're to treat masked copies just as they treat sites. But what's left of the real data has no copies, and its shuffles can make new ones. That skews the comparison in rule 6 once `mask_within` is large enough to mask much of the data by chance. At half the width, a second motif in noise convinced in 8% of runs on small sets and 14% on larger ones (at worst 7 of 30), where 5% is expected. At about a third of the width, on large sets, most shuffles tend to beat noise, so a faint motif may not convince.
 
 ## Rules that must always hold
 1. Each column's counts add up to the number of reported sites.
