@@ -143,22 +143,40 @@ It adds no time or memory that shows beside the search's.
 
 ## What's proved
 
-For every call of `discover` that ends without a panic:
+These hold for every call of `discover` that ends without a panic.
 
-- Each column's counts add up to the number of sites, and are the counts of the letters that your sequences have at those sites, read on the reported strands. The words spell those same letters. The consensus has each column's commonest symbol, or the alphabet's first in a tie.
-- Each site has the width that you asked for and lies wholly inside its sequence. A motif has at least two sites, and at most one in a sequence.
+**Sites and counts**
+
+- Each site has the width that you asked for, and lies wholly inside its sequence. A motif has at least two sites, and at most one in a sequence.
+- A motif's words are the letters that your sequences have at its sites, read on the reported strands. Its counts are of those letters, and each column's add up to the number of sites.
+- The consensus has each column's commonest symbol, or the alphabet's first in a tie.
+
+**Masking**
+
 - No site overlaps a site of an earlier motif, whichever strands they're on.
 - With `mask_within`, no site covers any part of an earlier motif's copy.
 - The first motif is exactly the same whatever `mask_within` is, or if you leave it out.
+- You get as many motifs as you asked for, unless fewer than two sequences still have room. Room is `width` letters in a row, none of which is ambiguous or masked. Just the motifs' sites are masked, and with `mask_within`, their copies.
+
+**Strands**
+
 - A site is only reverse if you asked for `:both`, and it reads differently on the two strands.
-- With `:both`, if you turn any of your sequences round, every motif has the same words, counts, score, shuffled scores and verdict. Its sites in those sequences cover the same letters, counted from the other end, and its other sites don't change. Nor do those in a sequence that reads the same on both strands.
-- You get as many motifs as you asked for, unless fewer than two sequences still have room. Room is `width` symbols in a row, with no ambiguous letter or reported site among them, and with `mask_within`, no part of a copy.
-- A motif and each of its trials come from the same search, with exactly your options. The motif's search gets your sequences with just the ambiguous letters, the earlier motifs' sites and, with `mask_within`, their copies hidden, and with `:both`, some of them turned round. A trial's gets the same hidden positions, the same strands to search, and as many of each symbol in each sequence. That the shuffles and the searches' seeds are picked at random is only tested.
-- Each of those searches fits its model with the background that you named, or else your alphabet's default, and each trial asks for that same kind of shuffle. What the model and the shuffle then do with it is only tested.
-- A motif has one shuffled score for each trial, and is labeled convincing exactly when its score is above them all by more than a millionth of a bit. That the scores themselves are right is only tested.
-- The call fails with `NoPartners` exactly when you ask for `:both` and the alphabet has no partners. Otherwise it fails exactly when a sequence has a letter that the alphabet doesn't allow, and its `BadLetter` points at such a letter.
+- With `:both`, if you replace any sequence with its reverse complement, every motif keeps its words, counts, scores and verdict. Only the sites in that sequence move, and they cover the same letters, counted from the other end. If the sequence reads the same on both strands, they stay where they were.
+
+**Verdicts**
+
+- A motif has one shuffled score for each trial. It's convincing exactly when its score is above them all by more than a millionth of a bit.
+- A motif and its trials come from the same search, with exactly your options. That search is given the background that you named, or else your alphabet's default, and so are the shuffles.
+- The motif's search sees all of your letters that aren't ambiguous or masked. A trial sees the same letters, rearranged within each sequence, with the ambiguous and masked positions left in place.
+
+**Failures**
+
+- The call fails with `NoPartners` exactly when you ask for `:both` and the alphabet has no partners.
+- Otherwise it fails exactly when a sequence has a letter that the alphabet doesn't allow, and its `BadLetter` points at such a letter.
 
 `Alphabet.new` accepts exactly the alphabets that have a symbol, are ASCII and have no letter twice, and whose partners, if any are listed, are one symbol for each symbol and mutual. It keeps the partners that you list.
+
+**It isn't proved that a verdict can be trusted, or that the best motif is found.** The scores, the background model, the search's choice of sites and the randomness of the shuffles are only tested. REVIEWS.md has a case where each of the two goes wrong. With `mask_within`, even of 1, a short later motif in pure noise can convince about half of the time. And a strong motif in two parts can be missed, unless you raise `restarts`.
 
 ## What's only tested
 
