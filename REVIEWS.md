@@ -51,3 +51,53 @@ These follow the rules as they're written, but could hurt a user. README.md does
 - **Should a large `mask_within` be refused?** This is the open question in NOTES.md. At half the width, a second motif in noise convinced in 5 of 30 sets (width 8), and 9 of 40 (width 6, `:letters`). A real second motif of width 10, in 8 of 100 sequences, convinced in all 10 sets with `mask_within` 1 or 3, and in 5 with 4.
 
 The other gaps that README.md names are as it says, and the owner has already ruled on them. One duplicate among 20 random sequences convinced in 14 of 20 sets. A run of QQQQQQ in each protein convinced in all 20. Under `:pairs`, HPQF in every 9-letter peptide convinced in only 3 of 20. A 6-letter word in 100 of 300 sequences of 1,000 was missed in all 5.
+
+## 2027-01-08, a second review, of commit bd426b3
+
+I looked where the first review didn't, and found two more bugs, numbered on from its two. The code hasn't changed since then. I called an optimized build from a project that isn't committed, which got the package by `stet add`.
+
+**What held.**
+
+- README.md's three examples print what it says. A seed gave the same answer in a development build and an optimized one, and on one core.
+- On 300 tiny inputs, the score was the best that trying every set of sites could get.
+- A single clear motif was found at either end of its sequences, in sequences barely longer than it, with a width up to 12 letters too large, and when it was a repeat or a palindrome. So was one that lay between two masked copies of another. At the edge, 30 exact letters in just 3 of 100 sequences of 500 were found in 7 of 10 sets. With a fourth copy, they were found in all 10.
+- Without `mask_within`, noise seldom convinced for any of five motifs, at widths 2 to 4 in short sequences. Nor did it with uneven GC and lengths, with many Ns and `mask_within` 0, or in proteins at width 4 with `mask_within` 1.
+- Nothing panicked or was slow with 999 trials, 200 restarts, 30 motifs, tandem repeats, near duplicates, or one sequence of 300,000 letters among short ones.
+
+The larger inputs below are made by this Python. Options that aren't given are left at their defaults.
+
+```python
+import random
+
+def plant(r, seq, word):
+    at = r.randint(0, len(seq) - len(word))
+    return seq[:at] + word + seq[at + len(word):]
+
+def halves(s, a, b):
+    r = random.Random(s)
+    seqs = ["".join(r.choices("ACGT", k=200)) for _ in range(100)]
+    return [plant(r, seq, a if i < 50 else b) for i, seq in enumerate(seqs)]
+
+def uneven(s, low, high, word, copies):
+    r = random.Random(s)
+    shares = [r.uniform(low, high) for _ in range(2000)]
+    seqs = ["".join(r.choices("ACGT", [1 - g, g, g, 1 - g], k=200)) for g in shares]
+    return [plant(r, seq, word) if i < copies else seq for i, seq in enumerate(seqs)]
+```
+
+### Bug 3: two unrelated motifs in different sequences are merged into one, which convinces
+
+- **Input.** `HPQFAKL SHPQFTG MDHPQFR WEVHPQF WDYMNYS GWDYMIC TLWDYME KASWDYM`, as protein, with `width: 4, motifs: 2`. Four peptides hold HPQF and four hold WDYM, as two families of hits in one screen might.
+- **Right answer.** HPQF and WDYM, with four sites each. They have no letter in common, and each convinces when its four peptides are searched alone. SPEC.md says that a sequence may have no site, and that a motif is masked to look for another. README.md warns of a blend only between a motif and its own reverse complement.
+- **What it did.** It returned one motif, HDQF, with eight sites, and called it convincing, at 25.4 bits against -2.4 for its best trial. No peptide holds HDQF. Seeds 1 to 4 give the same motif.
+- **In DNA.** Take `halves(s, "AGATAAGCGC", "ATGACACGTG")` for s from 0 to 19, with `width: 10, motifs: 2`. These are the ticket's two words, each exact in half of the sequences. In all 20 sets the first motif was convincing and had sites in both halves, and the second was neither word. In 15, the first was neither word too. For s = 2 it's AGACAAGCGC, with 100 sites and 570 bits, and no sequence holds that word. For s = 0 it's AGATAAGCGC, but half of its sites are the other word's, and `motifs: 5` doesn't find that word.
+- **How far it goes.** All 20 still merge with `restarts: 20`, `mask_within: 1` or `:letters`, and 16 do on both strands. Pairs of random words merged in 5 of 20 sets at width 10, and in 13 at width 20. With `restarts: 20`, which finds bug 2's motif, that rises to 8 and 17. It's rarer with imperfect copies or unequal groups. Both words were always found when a quarter of the sequences held both and a quarter neither.
+
+### Bug 4: where the sequences differ in GC, a long exact motif is missed or doesn't convince
+
+- **Input.** `uneven(s, 0.25, 0.75, "TGACGTCATCGAGCTTAGCA", 20)` for s from 0 to 4, with `width: 20`. Each of 2,000 random sequences has its own share of G and C, from 25% to 75%, and 20 of them hold the same 20 letters.
+- **Right answer.** That word, with 20 sites, convincing. Chance would hardly spell it once in all of the data. README.md says that planted motifs are found even when few sequences have them. It excuses only a faint or short one, and gives no warning about composition. With `uneven(s, 0.5, 0.5, …)` the word convinces in all five sets, by about 360 bits.
+- **What it did.** In all five sets it returned an unconvincing motif of just A and T or just G and C, with 334 to 406 sites, such as TAAATTTTAATTTTAATTTA for s = 0. With `motifs: 5` the word comes second, with its 20 sites, but is unconvincing in all five: for s = 0 it has 356 bits, and its best trial 438. That label follows rule 5, but a user would throw a real find away.
+- **How far it goes.** `restarts: 20` doesn't help, and on both strands nothing convinces either. With GC from 30% to 70%, 20 copies convince in all five sets, but in only one under `:letters`. Ten copies then convince in none, though they do in all five at an even 50%. A 12-letter word in 5% or 10% of up to 1,000 sequences convinced even with GC from 20% to 80%, which fits what the first review saw.
+
+I have no new gaps for the owner. Those in the first review still stand.
