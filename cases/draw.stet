@@ -1,0 +1,31 @@
+// Draws sets of DNA, and plants words in them.
+
+import motif { Site }
+import random { Rng }
+
+pub fn noise(edit rng: Rng, count: Size, length: Size) -> List<Text> {
+  List.filled_by(count, _ => List.filled_by(length, _ => any_letter(edit rng)).utf8_lossy())
+}
+
+// Writes `word` at a random place in each sequence. In each copy, its dots and `redrawn` of its
+// columns are drawn afresh.
+pub fn plant(edit rng: Rng, edit sequences: [Text], word: Str, redrawn: Size = 0) -> List<Site> {
+  columns = List.filled_by(word.size, column => column)
+  var sites = List<Site>()
+  for sequence, edit text in sequences {
+    var letters = copy text.bytes
+    start = rng.between(0, text.size - word.size)
+    changed = rng.sample(columns, redrawn)
+    for column, letter in word.bytes {
+      is_drawn = letter == '.' or changed.has(column)
+      letters[start + column] = if is_drawn { any_letter(edit rng) } else { letter }
+    }
+
+    text = letters.utf8_lossy()
+    sites.push(Site { sequence, start, end: start + word.size })
+  }
+
+  sites
+}
+
+fn any_letter(edit rng: Rng) -> u8 { "ACGT"[rng.below(4)] }

@@ -1,0 +1,70 @@
+// Runs the cases that its arguments name, each on many drawn sets of DNA. As ordinary tests, they'd
+// take many minutes.
+
+import motif { Motif, Options, discover }
+import random { Rng }
+import ./draw { noise, plant }
+
+type Case = two_families | imperfect_copies
+
+fn passes(case: Case) -> Bool {
+  match case {
+    :two_families => count_of_ten(separates_two_families) >= 9
+    :imperfect_copies => count_of_ten(keeps_imperfect_copies) == 10
+  }
+}
+
+fn count_of_ten(is_right: fn(edit Rng) -> Bool) -> Int {
+  var rng = random.new(1), count = 0
+  for _ in 0..10 { count += Int(is_right(edit rng)) }
+  Console.print("  right in {count} of 10 sets")
+  count
+}
+
+fn search(sequences: [Text], options: Options) -> List<Motif> {
+  discover(sequences, options) catch e { panic("drawn DNA was refused: {e}") }
+}
+
+fn separates_two_families(edit rng: Rng) -> Bool {
+  var sequences = noise(edit rng, 100, 200)
+  _ = plant(edit rng, edit sequences[..50], "AGATAAGCGC")
+  _ = plant(edit rng, edit sequences[50..], "ATGACACGTG")
+  found = search(sequences, Options { width: 10, motifs: 2 })
+  found.any(one => is_motif_of_half(one, "AGATAAGCGC", 0))
+    and found.any(one => is_motif_of_half(one, "ATGACACGTG", 1))
+}
+
+fn is_motif_of_half(found: Motif, word: Str, half: Int) -> Bool {
+  own = found.sites.count(site => site.sequence / 50 == half)
+  convinces_of(found, word) and own >= 45 and found.sites.size - own <= 8
+}
+
+fn convinces_of(found: Motif, word: Str) -> Bool {
+  found.verdict is :convincing and found.consensus().contains(word)
+}
+
+fn keeps_imperfect_copies(edit rng: Rng) -> Bool {
+  var sequences = noise(edit rng, 100, 200)
+  _ = plant(edit rng, edit sequences, "AGATAAGCGC", redrawn: 2)
+  found = search(sequences, Options { width: 10 })[0]
+  convinces_of(found, "AGATAAGCGC") and found.sites.size >= 90
+}
+
+fn main() -> u8 {
+  var code: u8 = 0
+  for name in Env.args() {
+    case = Case.from_name(name.utf8_lossy()) else return usage()
+    Console.print(case.name)
+    if not passes(case) {
+      Console.print("  FAILED")
+      code = 1
+    }
+  }
+
+  code
+}
+
+fn usage() -> u8 {
+  Log.line("the cases are {Case.all}")
+  2
+}

@@ -1,0 +1,8 @@
+#!/bin/sh
+# Runs the optimized package on sets of a real size, with motifs planted in them.
+set -eu
+
+work=$(mktemp -d)
+trap 'rm -rf "$work"' EXIT
+stet build cases/main.stet -o "$work/cases"
+"$work/cases" two_families imperfect_copies
