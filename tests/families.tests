@@ -1,6 +1,8 @@
 // Checks that different families of sites are separate motifs, and imperfect copies are one.
 
-import motif { Options, discover, protein }
+import motif { Options, Strands, discover, protein }
+import random
+import ./planted { noise, plant }
 
 test "two families of peptides are two motifs" {
   peptides: List<Text> = [
@@ -14,4 +16,36 @@ test "two families of peptides are two motifs" {
   for one in found {
     expect one.verdict == :convincing and one.sites.map(site => site.start) == [0, 1, 2, 3]
   }
+}
+
+test "words with no letter in common each get a motif, with just their own sites" (seed: u32) {
+  var rng = random.new(seed), letters = copy protein.symbols.bytes
+  rng.shuffle(edit letters)
+  width = rng.between(4, 5)
+  words = List.filled_by(rng.between(2, 4), at => letters[at * width..][..width].utf8_lossy())
+  var peptides = words.flat_map(word => List.filled(rng.between(3, 12), word))
+  rng.shuffle(edit peptides)
+
+  options = Options { width, motifs: 5, alphabet: protein, seed, trials: 1, sweeps: 10 }
+  found = discover(peptides, options)
+  expect found.map(one => one.consensus()).sorted() == words.sorted()
+  for one in found {
+    expect one.words == peptides.filter(peptide => peptide == one.consensus())
+  }
+}
+
+test "imperfect copies of unrelated words are one motif for each word" {
+  var rng = random.new(each(0..12))
+  words = noise(edit rng, rng.between(1, 3), 20)
+  groups = words.map(word => {
+    var sequences = noise(edit rng, 15, 30)
+    _ = plant(edit rng, edit sequences, word, 0, 30)
+    sequences
+  })
+
+  strands = each(Strands.all)
+  options = Options { width: 20, motifs: words.size, strands, trials: 1, sweeps: 20 }
+  found = discover(groups.flat_map(group => group), options)
+  expect found.map(one => one.sites.map(site => site.sequence / 15)).sorted()
+    == List.filled_by(words.size, group => List.filled(15, group))
 }
