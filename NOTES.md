@@ -25,6 +25,7 @@
 - An unconvincing motif is returned and masked like any other, and the search goes on.
 - A sequence that's empty or too short gets no site, and keeps its number.
 - For each motif, the background is fitted to what's still unmasked, and that's what is shuffled. Masked and unknown positions stay in place, and each stretch between them is shuffled by itself.
+- In README.md's rule for families, the matches within a group are the mean of the two groups' own averages, whatever their sizes. The family that's kept may then slide and gain sites. It gives up any that overlap the other family's, as long as it keeps two.
 - A tie in the consensus goes to the symbol that's first in the alphabet.
 - A caller's own alphabet is ASCII, has no letter twice, and tells upper case from lower.
 - An alphabet's partners are one for each symbol, in the symbols' order, and are mutual. A symbol may be its own. Any other list, even an empty one, makes a bad alphabet.

@@ -71,12 +71,24 @@ These can mislead you:
 
 - **Duplicates.** Remove them first, since all that they share looks like a motif. With `:both`, a sequence and its reverse complement are duplicates too.
 - **Several copies in a sequence.** Only one of them is a site. Without `mask_within` the rest aren't masked, so the motif comes back as your next one.
-- **Strands.** Unless you ask for `:both`, only the given strand is searched, so a motif that lies on both can be reported as a blend of itself and its reverse complement.
+- **Strands.** Unless you ask for `:both`, only the given strand is searched, so a motif that lies on both can come back as two motifs, or as a blend of itself and its reverse complement if those are too alike or too few to be families.
 - **Runs of one letter.** Under `:letters`, which is the default for proteins, mere runs such as QQQQQQ can convince. Name `:pairs` to allow for them.
 - **Short peptides under `:pairs`.** Below about 20 letters, few other orders keep their pairs. So the shuffles still hold the motif, and even a clear one can be unconvincing.
 - **A short motif in long sequences.** It can be missed however many copies it has, if chance also puts it in a good share of the sequences, as with 6 letters of DNA in 1,000. Trim the sequences.
 
 Time grows with the letters, the width, and each of `motifs`, `trials`, `restarts` and `sweeps`. With the defaults on four cores, a DNA motif of width 12 takes 0.5 s in 100 sequences of 500 letters, 5 s in 1,000 and 35 s in 5,000 (bench/main.stet).
+
+## Two families, or one?
+
+If some sequences hold one word and others hold another, a blend of the two can score best. So the search tries to divide its sites into two groups of at least three. **They're separate families if two sites from different groups match in at least a third fewer columns than two from the same group do, and in at least two fewer,** on average. The family that scores better is then the motif, and the other's sites stay unmasked, so ask for more `motifs` to see it. A blend of more families is divided again, and the shuffled trials get the same treatment.
+
+For exact copies, that means words that differ in a third of their columns, and in at least two. Sites of HPQF and WDYM match in 4 columns within a group and in none across, so they're two motifs. Imperfect copies of one word differ here and there, and stay one.
+
+The rule has limits:
+
+- Closer words can still be blended, such as two of 10 letters that differ in 3. They're compared as the sites line up, so that includes words that mostly overlap.
+- One or two sites of another word can stay in a motif, so look at its `words`.
+- With a dozen sites or fewer, chance can divide a loose motif. It did in up to 1 of 100 drawn sets.
 
 ## Both strands
 
@@ -181,10 +193,11 @@ These hold for every call of `discover` that ends without a panic.
 ## What's only tested
 
 - Planted motifs are found, even beside long repeats or when few sequences have them. It's a random search, so it can miss a faint motif, and can take a chance resemblance for a site.
+- Unrelated words in different sequences are separate motifs, and imperfect copies of one word are one (test/planted.sh). The search tries only a few ways of dividing the sites.
 - With `:both`, a motif that's planted on either strand is found once, with its sites on the right strands. It's reported the way round whose consensus comes first, and scores the same both ways round. A pairs with T or U, and C with G.
 - With `mask_within`, a motif that's planted three times in each sequence is found once, and another planted motif comes second (test/copies.sh).
 - Naming no background gives exactly the answer of naming your alphabet's default. With it, a word that short peptides all share convinces.
-- A search makes every restart and sweep that you ask for, and keeps its best result.
+- A search makes every restart and sweep that you ask for, and keeps its best result, or one family of it.
 - Scores agree with one worked out by hand and with a plain model, and `p_value()` agrees with the scores, ties included. The sampler visits each alignment as often as its score says it should.
 - Shuffles mix each stretch by itself and all the way along, keep adjacent pairs under `:pairs`, and give each allowed order equally often.
 - Noise ranks evenly among its shuffles, so it seldom convinces. With the default options it did in 18 of 300 runs, where 15 are expected, and on both strands in 10 of 200. With `mask_within` 2 and a width of 8, a second motif did in 2 of 100 (test/noise.sh).

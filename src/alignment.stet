@@ -5,6 +5,7 @@
 // and the background spells everything else. The share and the frequencies are integrated out.
 
 import ./scan { add_window_scores, stride_for }
+import ./sites { commonest }
 import ./space { Space, base_odds }
 
 pub type Alignment {
@@ -95,6 +96,35 @@ pub fn Alignment.score_windows(self, space: Space, track: Size, edit gains: List
     add_window_scores(codes, @count_logs, @stride, edit gains[first..next])
     first = next
   }
+}
+
+// How strongly these sites draw one more, which has this word. The difference between two
+// alignments' pulls is the log odds that it belongs with the first.
+pub fn Alignment.pull(self, space: Space, word: [u8]) -> F64 {
+  column_total = F64(@site_count) + space.pseudocounts.sum()
+  var total = F64(@site_count + 1).ln() - F64(space.width) * column_total.ln()
+  for column, symbol in word { total += @count_logs[column * @stride + symbol] }
+  total
+}
+
+pub fn Alignment.consensus(self, space: Space) -> List<u8> {
+  List.filled_by(space.width, column => u8(commonest(@counts[column * @stride..][..@stride])))
+}
+
+// In how many columns two of these sites match, on average.
+pub fn Alignment.matches_within(self) -> F64 {
+  require @site_count >= 2
+
+  F64(@counts.sum(count => count * (count - 1))) / F64(@site_count * (@site_count - 1))
+}
+
+// In how many columns one of these sites matches one of the other's, on average.
+pub fn Alignment.matches_with(self, other: Alignment) -> F64 {
+  require @site_count >= 1, other.site_count >= 1
+
+  var matches = 0
+  for cell, count in @counts { matches += count * other.counts[cell] }
+  F64(matches) / F64(@site_count * other.site_count)
 }
 
 // ln(x (x + 1) … (x + count - 1))

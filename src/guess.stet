@@ -48,7 +48,7 @@ fn middle(space: Space, track: Track, start: Size, size: Size) -> [u8] {
   track.codes[first..first + size]
 }
 
-fn count_matches(a: [u8], b: [u8]) -> Int {
+pub fn count_matches(a: [u8], b: [u8]) -> Int {
   var matches = 0
   for at, symbol in a { matches += Int(symbol == b[at]) }
   matches

@@ -5,6 +5,7 @@ import random
 import ./alignment { Alignment }
 import ./background { fit }
 import ./dataset { Dataset }
+import ./families { unblended }
 import ./guess
 import ./options { Options, background_for }
 import ./sampler { climb_to_peak, is_shared, min_sites, sample }
@@ -15,8 +16,8 @@ import ./strands { end_to_end, first_way_round, folded, windows_survive_joining 
 // The score is in bits.
 pub data Find { sites: List<Site>, score: F64 }
 
-// Runs the sampler from several guesses, and keeps the best result. Returns none if fewer than two
-// sequences have room for a site.
+// Runs the sampler from several guesses, and keeps the best result, or if that's a blend, one of
+// its families. Returns none if fewer than two sequences have room for a site.
 pub fn search(dataset: Dataset, options: Options, seed: u64) -> Find? {
   claim (result is not none) == is_searchable(dataset, options.width)
   claim if result is some(find) { are_sites_in(dataset, options.width, find.sites) }
@@ -39,7 +40,7 @@ fn search_forward(dataset: Dataset, options: Options, seed: u64) -> Find? {
   space = Space(dataset, options.width, background_for(options))
   if space.tracks.size < min_sites { return none }
 
-  best = best_alignment(space, options, seed)
+  best = unblended(space, best_alignment(space, options, seed))
   Find { sites: sites_of(dataset, space, best.windows), score: best.score(space) / F64(2).ln() }
 }
 

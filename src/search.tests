@@ -12,20 +12,22 @@ test "a search keeps the best of its restarts, which each get their own guess an
   space = Space(dataset, 8, :pairs)
   words = guess.enriched_words(space, restarts)
 
-  var best = -F64.infinity()
+  var results = List<Alignment>()
   for restart in 0..restarts {
     var rng = random.stream(seed, restart)
     start = if 2 * restart < restarts {
-      best = max(best, climb_to_peak(space, guess.only_at(space, words[restart])).score(space))
+      results.push(climb_to_peak(space, guess.only_at(space, words[restart])))
       guess.around(space, words[restart])
     } else {
       guess.at_random(space, edit rng)
     }
 
-    best = max(best, sample(space, start, sweeps, edit rng).score(space))
+    results.push(sample(space, start, sweeps, edit rng))
   }
 
-  expect search(dataset, Options { width: 8, restarts, sweeps }, seed)?.score == best / F64(2).ln()
+  best = results.max_by(alignment => alignment.score(space)) else panic("there's a restart")
+  expect search(dataset, Options { width: 8, restarts, sweeps }, seed)?.score
+    == unblended(space, best).score(space) / F64(2).ln()
 }
 
 // Writes exact copies of one random word into the first `count` sequences, and expects a search to
