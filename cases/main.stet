@@ -5,12 +5,16 @@ import motif { Motif, Options, discover }
 import random { Rng }
 import ./draw { noise, plant }
 
-type Case = two_families | imperfect_copies
+type Case = two_families | imperfect_copies | masked_noise
 
 fn passes(case: Case) -> Bool {
   match case {
     :two_families => count_of_ten(separates_two_families) >= 9
     :imperfect_copies => count_of_ten(keeps_imperfect_copies) == 10
+    :masked_noise => [(4, 1, 5), (8, 4, 2), (6, 1, 3), (8, 2, 3)].all(((width, within, motifs)) => {
+      options = Options { width, motifs, strands: :both, mask_within: within }
+      most_convincing(40, options, (edit rng) => noise(edit rng, 100, 200)) <= 6
+    })
   }
 }
 
@@ -19,6 +23,19 @@ fn count_of_ten(is_right: fn(edit Rng) -> Bool) -> Int {
   for _ in 0..10 { count += Int(is_right(edit rng)) }
   Console.print("  right in {count} of 10 sets")
   count
+}
+
+// Counts the sets in which each motif convinces, and returns the largest count.
+fn most_convincing(sets: Int, options: Options, draw_set: fn(edit Rng) -> List<Text>) -> Int {
+  var rng = random.new(1), counts = List.filled(options.motifs, 0)
+  for _ in 0..sets {
+    for round, found in search(draw_set(edit rng), options) {
+      counts[round] += Int(found.verdict is :convincing)
+    }
+  }
+
+  Console.print("  at width {options.width}, the motifs convinced in {counts} of {sets} sets")
+  counts.max() else panic("at least one motif is asked for")
 }
 
 fn search(sequences: [Text], options: Options) -> List<Motif> {
