@@ -3,8 +3,11 @@
 import motif { Site }
 import random { Rng }
 
-pub fn noise(edit rng: Rng, count: Size, length: Size) -> List<Text> {
-  List.filled_by(count, _ => List.filled_by(length, _ => any_letter(edit rng)).utf8_lossy())
+pub fn noise(edit rng: Rng, count: Size, length: Size, letters: Str = "ACGT") -> List<Text> {
+  List.filled_by(
+    count,
+    _ => List.filled_by(length, _ => letters[rng.below(letters.size)]).utf8_lossy(),
+  )
 }
 
 // Writes `word` at a random place in each sequence. In each copy, its dots and `redrawn` of its
@@ -18,7 +21,7 @@ pub fn plant(edit rng: Rng, edit sequences: [Text], word: Str, redrawn: Size = 0
     changed = rng.sample(columns, redrawn)
     for column, letter in word.bytes {
       is_drawn = letter == '.' or changed.has(column)
-      letters[start + column] = if is_drawn { any_letter(edit rng) } else { letter }
+      letters[start + column] = if is_drawn { "ACGT"[rng.below(4)] } else { letter }
     }
 
     text = letters.utf8_lossy()
@@ -27,5 +30,3 @@ pub fn plant(edit rng: Rng, edit sequences: [Text], word: Str, redrawn: Size = 0
 
   sites
 }
-
-fn any_letter(edit rng: Rng) -> u8 { "ACGT"[rng.below(4)] }

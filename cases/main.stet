@@ -1,11 +1,13 @@
 // Runs the cases that its arguments name, each on many drawn sets of DNA. As ordinary tests, they'd
 // take many minutes.
 
-import motif { Motif, Options, discover }
+import motif { Background, Motif, Options, Strands, discover }
 import random { Rng }
 import ./draw { noise, plant }
 
-type Case = two_families | imperfect_copies | masked_noise
+type Case = two_families | imperfect_copies | masked_noise | noise_with_any_mask
+
+const quick = Options { width: 4, motifs: 6, restarts: 2, sweeps: 5 }
 
 fn passes(case: Case) -> Bool {
   match case {
@@ -15,6 +17,7 @@ fn passes(case: Case) -> Bool {
       options = Options { width, motifs, strands: :both, mask_within: within }
       most_convincing(40, options, (edit rng) => noise(edit rng, 100, 200)) <= 6
     })
+    :noise_with_any_mask => is_fair_with_any_mask()
   }
 }
 
@@ -65,6 +68,27 @@ fn keeps_imperfect_copies(edit rng: Rng) -> Bool {
   _ = plant(edit rng, edit sequences, "AGATAAGCGC", redrawn: 2)
   found = search(sequences, Options { width: 10 })[0]
   convinces_of(found, "AGATAAGCGC") and found.sites.size >= 90
+}
+
+// With few symbols or a short width, even a small `mask_within` masks much of the data by chance.
+fn is_fair_with_any_mask() -> Bool {
+  var worst = 0
+  for (letters, width, within) in [
+    ("ACGT", 2, 0),
+    ("ACGT", 3, 1),
+    ("ACGT", 4, 1),
+    ("ACGT", 6, 3),
+    ("AT", 6, 1),
+    ("AT", 8, 2),
+  ] {
+    for (background, strands) in [(Background.letters, Strands.given), (:pairs, :both)] {
+      options = Options { ..quick, width, background, strands, mask_within: within }
+      count = most_convincing(60, options, (edit rng) => noise(edit rng, 60, 200, letters))
+      worst = max(worst, count)
+    }
+  }
+
+  worst <= 10  // A fair count is larger once in 6,000 times.
 }
 
 fn main() -> u8 {
