@@ -1,7 +1,7 @@
 # Notes
 
 ## Open questions
-- Should a later motif's shuffles also be kept free of an earlier motif's copies? Today they aren't, since they're to treat masked copies just as they treat sites. But what's left of the real data has no copies, and its shuffles can make new ones. That skews the comparison in rule 6 once `mask_within` is large enough to mask much of the data by chance. At half the width, a second motif in noise convinced in 8% of runs on small sets and 14% on larger ones (at worst 7 of 30), where 5% is expected. At about a third of the width, on large sets, most shuffles tend to beat noise, so a faint motif may not convince.
+None.
 
 ## Rules that must always hold
 1. Each column's counts add up to the number of reported sites.
@@ -9,7 +9,7 @@
 3. Every site lies wholly inside its sequence, and a motif has at most one site in each sequence, on the two strands together.
 4. A site never overlaps a site of an earlier motif, whichever strands they're on.
 5. A motif that scores no better than one of its shuffled trials is labeled unconvincing. A lead that only rounding made is no better.
-6. The comparison is fair: shuffled data has my data's composition and gaps, and is searched with the same background and strands as mine and just as hard, so noise seldom convinces.
+6. The comparison is fair: shuffled data has my data's composition and gaps, and is searched with the same background and strands as mine and just as hard, so noise seldom convinces. That goes for the first motif and each later one, with any options. The trials get every improvement that the search of my data gets.
 7. The same sequences, options and seed give the same answer.
 8. A motif has at least two sites, since one isn't a shared pattern.
 9. I get fewer motifs than I asked for only when fewer than two sequences have room for another site. What's masked isn't room.
@@ -38,4 +38,5 @@
 - A copy is `width` symbols in a row, with no ambiguous letter, that differ from the reported consensus in at most `mask_within` columns. With `:both`, it's enough that their reverse complement does.
 - Copies are judged on the sequences as they were written, and not on what earlier motifs left. So they may overlap each other or any motif's sites, and may lie in a sequence where the motif has no site.
 - With `mask_within`, every position of every copy is masked just as a site is. A site is masked even if it isn't a copy. Copies add nothing to a motif's sites, words or counts.
-- `mask_within` has no upper limit. From `width` up, every run of `width` symbols is a copy, so there's no second motif.
+- With `mask_within`, a later motif's shuffles hold no copy of an earlier motif, even one that lies partly under a mask. A stretch that makes one is shuffled again. After ten tries it's left as it was, and its halves are shuffled in the same way.
+- `mask_within` has no upper limit, and no value is refused. From `width` up, every run of `width` symbols is a copy, so there's no second motif.

@@ -49,7 +49,7 @@ sequence 6 at 11
 | `alphabet` | `motif.dna` | Or `motif.rna`, `motif.protein`, or your own, as in `motif.Alphabet.new("01", unknown: "?")` |
 | `strands` | `:given` | Or `:both`, to let a site lie on either strand |
 | `background` | `:letters` for `motif.protein`, and otherwise `:pairs` | `:pairs` expects each letter to depend on the one before, and its shuffles keep adjacent pairs. `:letters` models and keeps only the composition |
-| `trials` | 19 | How many shuffles a motif has to beat. Noise beats them all at most once in `trials + 1` times, so use 99 for p = 0.01. A large `mask_within` can upset that for later motifs |
+| `trials` | 19 | How many shuffles a motif has to beat. Noise beats them all at most once in `trials + 1` times, so use 99 for p = 0.01 |
 | `restarts`, `sweeps` | 5, 100 | How many guesses each search starts from, and how often each site is then redrawn. Raise them for a faint motif |
 | `seed` | 0 | The same seed gives the same answer |
 
@@ -149,9 +149,10 @@ This prints GATTAC and then CCGTGA. Without `mask_within`, the second motif is G
 - A copy is any `width` symbols in a row, with no ambiguous letter, that differ from the motif's consensus in at most `mask_within` columns. With `:both`, it's enough that their reverse complement does.
 - Copies may overlap each other or any motif's sites, and may lie in a sequence where the motif has no site. They're masked whether or not the motif convinced, and aren't reported.
 - A site is always masked, even if it's too far from the consensus to be a copy.
-- **Keep it small,** such as 1 or 2 for a width of 10. From about a third of the width, much of your DNA is a copy by chance, and later verdicts are less sure. A faint motif may not convince, and at half the width, noise convinced two or three times as often as it should.
+- A later motif's shuffles are kept free of copies, as what's left of your data is. So noise seldom convinces, whatever the value.
+- **Keep it small,** such as 1 or 2 for a width of 10. From about a third of the width, much of your DNA is a copy by chance, and a later motif loses the sites that are masked with it.
 
-It adds no time or memory that shows beside the search's.
+It adds up to about a tenth to a later motif's time.
 
 ## What's proved
 
@@ -188,7 +189,7 @@ These hold for every call of `discover` that ends without a panic.
 
 `Alphabet.new` accepts exactly the alphabets that have a symbol, are ASCII and have no letter twice, and whose partners, if any are listed, are one symbol for each symbol and mutual. It keeps the partners that you list.
 
-**It isn't proved that a verdict can be trusted, or that the best motif is found.** The scores, the background model, the search's choice of sites and the randomness of the shuffles are only tested. REVIEWS.md has a case where each of the two goes wrong. With `mask_within`, even of 1, a short later motif in pure noise can convince about half of the time. And a strong motif in two parts can be missed, unless you raise `restarts`.
+**It isn't proved that a verdict can be trusted, or that the best motif is found.** The scores, the background model, the search's choice of sites and the randomness of the shuffles are only tested. A strong motif in two parts can be missed, unless you raise `restarts`.
 
 ## What's only tested
 
@@ -199,7 +200,7 @@ These hold for every call of `discover` that ends without a panic.
 - Naming no background gives exactly the answer of naming your alphabet's default. With it, a word that short peptides all share convinces.
 - A search makes every restart and sweep that you ask for, and keeps its best result, or one family of it.
 - Scores agree with one worked out by hand and with a plain model, and `p_value()` agrees with the scores, ties included. The sampler visits each alignment as often as its score says it should.
-- Shuffles mix each stretch by itself and all the way along, keep adjacent pairs under `:pairs`, and give each allowed order equally often.
-- Noise ranks evenly among its shuffles, so it seldom convinces. With the default options it did in 18 of 300 runs, where 15 are expected, and on both strands in 10 of 200. With `mask_within` 2 and a width of 8, a second motif did in 2 of 100 (test/noise.sh).
+- Shuffles mix each stretch by itself and all the way along, keep adjacent pairs under `:pairs`, and give each allowed order equally often. With `mask_within` they make no copy of an earlier motif, and may mix a long stretch in parts to avoid one.
+- Noise ranks evenly among its shuffles, so it seldom convinces. With the default options it did in 18 of 300 runs, where 15 are expected, and on both strands in 10 of 200. With `mask_within` 2 and a width of 8, a second motif did in 2 of 100 (test/noise.sh). Nor do later motifs convince more often when much of the data is masked (test/later.sh, slow/noise.sh).
 - A seed repeats its answer, on one core or on four.
 - The search ends, and doesn't panic, with alphabets of 1 to 128 symbols. Indexes and sums that aren't proved safe are checked at run time.

@@ -8,7 +8,7 @@ part proofs/copies, proofs/first, proofs/reports, proofs/turning
 import random { Rng }
 import ./src/alphabet { Partners, hidden, partners_of, spell }
 import ./src/background
-import ./src/copies { find_copies, is_in_copy, starts_copy }
+import ./src/copies { Banned, find_copies, is_in_copy, starts_copy }
 import ./src/dataset { Dataset, encode, is_stray, stands_for }
 import ./src/options { partners_for }
 import ./src/search { are_sites_in, is_searchable, search }
@@ -150,7 +150,7 @@ fn find_motifs(dataset: Dataset, options: Options) -> List<Motif> {
   claim first_motif(dataset, options) returns _
     and identical(result.first(), first_motif(dataset, options))
 
-  var remaining = copy dataset
+  var remaining = copy dataset, banned = Banned(dataset)
   var found = List<Motif>(), rng = random.new(options.seed)
   for round in 0..options.motifs {
     invariant found.size == round and never_overlap(found)
@@ -162,7 +162,9 @@ fn find_motifs(dataset: Dataset, options: Options) -> List<Motif> {
     invariant avoid_masked_copies(found, dataset, options)
     invariant are_compared_fairly(found, dataset, options)
     invariant if round == 0 {
-      remaining == dataset and identical(rng, random.new(options.seed))
+      remaining == dataset
+        and banned == Banned(dataset)
+        and identical(rng, random.new(options.seed))
     } else {
       first_motif(dataset, options) returns _
         and identical(found.first(), first_motif(dataset, options))
@@ -173,7 +175,7 @@ fn find_motifs(dataset: Dataset, options: Options) -> List<Motif> {
     }
 
     proof windows_carry_over(remaining, dataset, options, found)
-    motif = next_motif(remaining, options, edit rng) else break
+    motif = next_motif(remaining, banned, options, edit rng) else break
     proof masks_change_no_site(motif, remaining, dataset, options)
     prove every earlier in found { are_apart(earlier.sites, motif.sites) } by {
       open_sites_miss_masked(remaining, earlier.sites, motif.sites)
@@ -185,6 +187,7 @@ fn find_motifs(dataset: Dataset, options: Options) -> List<Motif> {
     if options.mask_within is some(within) {
       // A copy may overlap what's masked already, so this reads the whole dataset.
       mask(edit remaining, find_copies(dataset, motif.counts, within))
+      banned.add(motif.counts, within)
     }
 
     found.push(motif)
@@ -193,7 +196,7 @@ fn find_motifs(dataset: Dataset, options: Options) -> List<Motif> {
   found
 }
 
-fn next_motif(remaining: Dataset, options: Options, edit rng: Rng) -> Motif? {
+fn next_motif(remaining: Dataset, banned: Banned, options: Options, edit rng: Rng) -> Motif? {
   claim (result is not none) == is_searchable(remaining, options.width)
   claim if result is some(motif) {
     is_found_in(motif, remaining, options) and motif.sites.size >= 2
@@ -205,7 +208,7 @@ fn next_motif(remaining: Dataset, options: Options, edit rng: Rng) -> Motif? {
   }
 
   find = try search(remaining, options, rng.next())
-  trials = shuffled_scores(remaining, options, rng.next())
+  trials = shuffled_scores(remaining, banned, options, rng.next())
   Motif {
     symbols: options.alphabet.symbols,
     counts: List.filled_by(options.width, column => count_column(remaining, find.sites, column)),

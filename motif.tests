@@ -22,7 +22,7 @@ test "the real data and each of its shuffles get the very search that the caller
   expect found.size == asked.motifs
 
   var remaining = standardized(encode(sequences, asked.alphabet, partners_for(asked)))
-  var seeds = random.new(asked.seed)
+  var banned = Banned(remaining), seeds = random.new(asked.seed)
   for motif in found {
     find = search(remaining, asked, seeds.next()) else panic("every sequence has room")
     expect find.score == motif.score
@@ -30,11 +30,12 @@ test "the real data and each of its shuffles get the very search that the caller
     trials_seed = seeds.next()
     for trial in 0..asked.trials {
       var rng = random.stream(trials_seed, trial)
-      control = shuffled(remaining, options.background_for(asked), edit rng)
+      control = shuffled(remaining, options.background_for(asked), banned, edit rng)
       expect (control.partners is not none) == (asked.strands is :both)
       expect search(control, asked, rng.next())?.score == motif.shuffled_scores[trial]
     }
 
     mask(edit remaining, find.sites + plain_copies(motif, sequences, asked))
+    if asked.mask_within is some(within) { banned.add(motif.counts, within) }
   }
 }

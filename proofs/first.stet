@@ -28,8 +28,8 @@ proof fn first_motif_ignores_masking(dataset: Dataset, plain: Options, masking: 
   }
 
   prove every seed: u64 {
-    if shuffled_scores(dataset, plain, seed) returns a
-        and shuffled_scores(dataset, masking, seed) returns b {
+    if shuffled_scores(dataset, Banned(dataset), plain, seed) returns a
+        and shuffled_scores(dataset, Banned(dataset), masking, seed) returns b {
       identical(a, b)
     }
   } by {
@@ -39,8 +39,8 @@ proof fn first_motif_ignores_masking(dataset: Dataset, plain: Options, masking: 
 
 proof fn trials_ignore_masking(dataset: Dataset, plain: Options, masking: Options, seed: u64) {
   require differ_only_in_masking(plain, masking)
-  claim if shuffled_scores(dataset, plain, seed) returns a
-      and shuffled_scores(dataset, masking, seed) returns b {
+  claim if shuffled_scores(dataset, Banned(dataset), plain, seed) returns a
+      and shuffled_scores(dataset, Banned(dataset), masking, seed) returns b {
     identical(a, b)
   }
 }
@@ -48,5 +48,5 @@ proof fn trials_ignore_masking(dataset: Dataset, plain: Options, masking: Option
 // A claim can't call `next_motif`, which edits its generator.
 fn first_motif(dataset: Dataset, options: Options) -> Motif? {
   var rng = random.new(options.seed)
-  next_motif(dataset, options, edit rng)
+  next_motif(dataset, Banned(dataset), options, edit rng)
 }

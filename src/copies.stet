@@ -1,7 +1,8 @@
-// Finds every run of symbols that's close to a motif's consensus, so that it can be masked.
+// Finds every run of symbols that's close to a motif's consensus, so that it can be masked, and
+// kept out of later motifs' shuffles.
 
-import ./alphabet { Partners }
-import ./dataset { Dataset }
+import ./alphabet { Partners, hidden }
+import ./dataset { Dataset, Stretch }
 import ./sites {
   Site, code_at, code_in, commonest, cover, is_first_commonest, is_open, open_starts,
 }
@@ -64,6 +65,38 @@ fn mismatches(dataset: Dataset, run: Site, consensus: [Size]) -> Int {
   }
 
   count
+}
+
+// The motifs whose copies have all been masked, so that what's left of the real data has none.
+pub type Banned { before_masking: Dataset, patterns: List<Pattern> }
+
+data Pattern { counts: List<List<Int>>, within: Mismatches }
+
+pub fn Banned.new(before_masking: Dataset) -> Banned { Banned { before_masking, patterns: [] } }
+
+pub fn Banned.add(edit self, counts: [List<Int>], within: Mismatches) {
+  @patterns.push(Pattern { counts, within })
+}
+
+// Whether a copy would reach into `part`, if this sequence's unmasked positions held these codes.
+// The rest of a copy may lie under a mask, as it may in the real data.
+pub fn Banned.has_copy_in(self, sequence: Size, codes: [u8], part: Stretch) -> Bool {
+  @patterns.any(pattern => {
+    reach = pattern.counts.size - 1
+    first = max(part.start - reach, 0)
+    var nearby = copy codes[first..min(part.end + reach, codes.size)]
+    for at, edit code in nearby {
+      if code == hidden { code = @before_masking.sequences[sequence][first + at] }
+    }
+
+    piece = Dataset {
+      symbol_count: @before_masking.symbol_count,
+      sequences: [nearby],
+      partners: copy @before_masking.partners,
+    }
+
+    not find_copies(piece, pattern.counts, pattern.within).is_empty()
+  })
 }
 
 // The claims above are written in terms of these definitions.

@@ -3,16 +3,26 @@
 import random { Rng }
 import ./alphabet { hidden }
 import ./background { Background }
-import ./dataset { Dataset, stretches }
+import ./copies { Banned }
+import ./dataset { Dataset, Stretch, stretches }
+import ./sites { is_open }
 
 // Shuffles each stretch by itself, so hidden positions stay where they are, and the shuffled data
-// offers a site exactly the places that the real data does.
-pub fn shuffled(dataset: Dataset, background: Background, edit rng: Rng) -> Dataset {
+// offers a site exactly the places that the real data does. Like that, it has no banned copy. Data
+// that lacks some words has more of the others, and would beat shuffles that were free to have all.
+pub fn shuffled(
+  dataset: Dataset,
+  background: Background,
+  banned: Banned,
+  edit rng: Rng,
+) -> Dataset {
   claim is_shuffle_of(result, dataset)
 
   var control = copy dataset
-  for edit codes in control.sequences {
-    shuffle_stretches(edit codes, dataset.symbol_count, background, edit rng)
+  for sequence, edit codes in control.sequences {
+    shuffle_stretches(edit codes, dataset.symbol_count, background, edit rng, (mixed, part) => {
+      not banned.has_copy_in(sequence, mixed, part)
+    })
   }
 
   control
@@ -34,16 +44,58 @@ spec fn is_reordering_of(after: [u8], before: [u8]) -> Bool {
     and every at, code in after { (code == hidden) == (before[at] == hidden) }
 }
 
-fn shuffle_stretches(edit codes: [u8], symbol_count: Size, background: Background, edit rng: Rng) {
+// A long stretch may hardly ever come out in an allowed order, so then its halves are shuffled
+// instead. That's as likely to happen whichever order it was in, so it favors no allowed order.
+fn shuffle_stretches(
+  edit codes: [u8],
+  symbol_count: Size,
+  background: Background,
+  edit rng: Rng,
+  is_allowed: fn([u8], Stretch) -> Bool,
+) {
   claim is_reordering_of(codes, old codes)
 
-  for stretch in stretches(codes) {
-    edit part = codes[stretch.start..stretch.end]
-    match background {
-      :letters => rng.shuffle(edit part)
-      :pairs => shuffle_keeping_pairs(edit part, symbol_count, edit rng)
+  var pending = stretches(codes).reversed()
+  while pending.pop() is some(part) {
+    invariant is_reordering_of(codes, old codes)
+    invariant every next in pending { is_open(old codes, next.start, next.end) }
+
+    is_mixed = try_shuffle(edit codes, part, symbol_count, background, edit rng, is_allowed)
+    middle = (part.start + part.end) / 2
+    if not is_mixed and part.start < middle {
+      pending.push(Stretch { ..part, start: middle })
+      pending.push(Stretch { ..part, end: middle })
     }
   }
+}
+
+const tries_per_part = 10
+
+// Returns false, and leaves the part as it was, if none of its tries is allowed.
+fn try_shuffle(
+  edit codes: [u8],
+  part: Stretch,
+  symbol_count: Size,
+  background: Background,
+  edit rng: Rng,
+  is_allowed: fn([u8], Stretch) -> Bool,
+) -> Bool {
+  proved require is_open(codes, part.start, part.end)
+  claim is_reordering_of(codes, old codes)
+
+  before = copy codes[part.start..part.end]
+  for _ in 0..tries_per_part {
+    edit symbols = codes[part.start..part.end]
+    match background {
+      :letters => rng.shuffle(edit symbols)
+      :pairs => shuffle_keeping_pairs(edit symbols, symbol_count, edit rng)
+    }
+
+    if is_allowed(codes, part) { return true }
+  }
+
+  codes[part.start..part.end].copy_from(before)
+  false
 }
 
 // Picks evenly among the orders that have the same first symbol and the same adjacent pairs

@@ -1,5 +1,7 @@
-import ./alphabet { dna, hidden }
+import ./alphabet { dna, hidden, partners_of }
+import ./copies { find_copies }
 import ./dataset { encode }
+import ./sites { mask }
 
 type Letter = a | c | g | t | n
 
@@ -20,7 +22,7 @@ test "a shuffle keeps each sequence's gaps and composition" (
   background = each(Background.all)
   dataset = dataset_of(sequences)
   var rng = random.new(seed)
-  control = shuffled(dataset, background, edit rng)
+  control = shuffled(dataset, background, Banned(dataset), edit rng)
   expect control.sequences.size == sequences.size
   for sequence, before in dataset.sequences {
     after = control.sequences[sequence]
@@ -39,7 +41,7 @@ test "each stretch is shuffled by itself, and all the way along" {
   before[1000] = hidden
 
   dataset = Dataset { symbol_count, sequences: [before, before] }
-  control = shuffled(dataset, background, edit rng)
+  control = shuffled(dataset, background, Banned(dataset), edit rng)
   expect control.sequences[0] != control.sequences[1]
   for after in control.sequences {
     for (start, end) in [(0, 1000), (1001, 3000)] {
@@ -77,9 +79,78 @@ test "every allowed order comes up about equally often" {
   orders = count_orders(dataset.sequences[0], background)
   var rng = random.new(1), seen = Map<List<u8>, Int>()
   for _ in 0..400 * orders {
-    seen.increment(shuffled(dataset, background, edit rng).sequences[0])
+    seen.increment(shuffled(dataset, background, Banned(dataset), edit rng).sequences[0])
   }
 
   expect orders > 1 and seen.size == orders
   expect seen.all((_, times) => 320 <= times <= 480)  // This is four standard deviations.
+}
+
+fn counts_of(word: [u8]) -> List<List<Int>> {
+  word.map(code => List.filled_by(4, symbol => Int(symbol == code)))
+}
+
+test "masking a shuffle's copies would hide nothing that isn't masked already" (seed: u32) {
+  var rng = random.new(seed)
+  sequences = List.filled_by(3, _ => List.filled_by(rng.below(80), _ => {
+    if rng.chance(0.05) { hidden } else { u8(rng.below(4)) }
+  }))
+
+  dataset = Dataset { symbol_count: 4, sequences, partners: each(none, partners_of(dna)) }
+  width = rng.between(1, 6)
+  within = rng.between(0, width / 2)
+  patterns = List.filled_by(2, _ => counts_of(List.filled_by(width, _ => u8(rng.below(4)))))
+  var remaining = copy dataset, banned = Banned(dataset)
+  for counts in patterns {
+    mask(edit remaining, find_copies(dataset, counts, within))
+    banned.add(counts, within)
+  }
+
+  background = each(Background.all)
+  control = shuffled(remaining, background, banned, edit rng)
+  var uncovered = copy dataset
+  for sequence, codes in control.sequences {
+    expect background is :letters
+      or sorted_pairs(codes) == sorted_pairs(remaining.sequences[sequence])
+    for at, code in codes {
+      if code != hidden { uncovered.sequences[sequence][at] = code }
+    }
+  }
+
+  var masked_again = copy control
+  for counts in patterns {
+    mask(edit masked_again, find_copies(uncovered, counts, within))
+  }
+
+  expect masked_again == control
+}
+
+test "every order that makes no copy comes up about equally often" {
+  var banned = Banned(encode(["ACAGAAC"], dna))
+  banned.add(counts_of([0, 1, 0]), 0)
+  remaining = encode(["NNNGAAC"], dna)
+  var rng = random.new(1), seen = Map<Text, Int>()
+  for _ in 0..400 * 8 {
+    codes = shuffled(remaining, :letters, banned, edit rng).sequences[0]
+    seen.increment(codes[3..].map(code => "ACGT"[code]).utf8_lossy())
+  }
+
+  // ACAG and GACA hold a copy, and CAAG and CAGA would finish one that starts under the mask.
+  expect seen.keys().sorted() == ["AACG", "AAGC", "ACGA", "AGAC", "AGCA", "CGAA", "GAAC", "GCAA"]
+  expect seen.all((_, times) => 320 <= times <= 480)
+}
+
+test "a stretch that's too long to come out free of copies is still mixed all the way along" {
+  var rng = random.new(1), before = List<u8>()
+  while before.size < 3000 {
+    before.push(u8(rng.below(4)))
+    if before.ends_with([0, 1, 2]) { _ = before.pop() }
+  }
+
+  dataset = Dataset { symbol_count: 4, sequences: [before] }
+  var banned = Banned(dataset)
+  banned.add(counts_of([0, 1, 2]), 0)
+  after = shuffled(dataset, each(Background.all), banned, edit rng).sequences[0]
+  expect not after.contains([0, 1, 2])
+  for start in 0..3000 by 20 { expect after[start..start + 20] != before[start..start + 20] }
 }
