@@ -5,7 +5,7 @@ import motif { Background, Motif, Options, Strands, discover }
 import random { Rng }
 import ./draw { noise, plant }
 
-type Case = two_families | imperfect_copies | masked_noise | noise_with_any_mask
+type Case = two_families | imperfect_copies | masked_noise | noise_with_any_mask | short_noise
 
 const quick = Options { width: 4, motifs: 6, restarts: 2, sweeps: 5 }
 
@@ -18,6 +18,10 @@ fn passes(case: Case) -> Bool {
       most_convincing(40, options, (edit rng) => noise(edit rng, 100, 200)) <= 6
     })
     :noise_with_any_mask => is_fair_with_any_mask()
+    :short_noise => [2, 3].all(width => {
+      options = Options { ..quick, width, background: :letters }
+      most_convincing(100, options, (edit rng) => noise(edit rng, 300, 20)) <= 13
+    })
   }
 }
 
