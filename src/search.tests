@@ -88,3 +88,23 @@ test "with partners, a word is found on either strand, at either end or beside a
     == [(0, 0, 8), (1, 2, 10), (2, 0, 8), (3, 3, 11)]
   expect find.sites.map(site => site.strand == find.sites[0].strand) == [true, false, false, true]
 }
+
+// A search that sticks far below this has taken hundreds of chance sites.
+test "a search of noise does at least as well as a poor choice of two sites" (seed: u32) {
+  var rng = random.new(seed)
+  dataset = encode(noise(edit rng, rng.between(100, 400), rng.between(8, 20)), dna)
+  width = rng.between(1, 6)
+  space = Space(dataset, width, :pairs)
+  var pair = Alignment(space), poorest = F64.infinity()
+  for first in 0..space.tracks[0].starts.size {
+    for second in 0..space.tracks[1].starts.size {
+      pair.set(space, 0, first)
+      pair.set(space, 1, second)
+      poorest = min(poorest, pair.score(space) / F64(2).ln())
+    }
+  }
+
+  options = Options { width, restarts: 2, sweeps: 2 }
+  find = search(dataset, options, rng.next()) else panic("every sequence has room")
+  expect find.score >= poorest
+}
