@@ -59,7 +59,11 @@ fn best_alignment(space: Space, options: Options, seed: u64) -> Alignment {
     sample(space, start, options.sweeps, edit rng)
   })
 
-  results = sampled + parallel.map(words, word => climb_from_copies(space, word))
+  var results = sampled + parallel.map(words, word => climb_from_copies(space, word))
+
+  // In noise, all of those can stick at hundreds of copies of a short word, though two sites score
+  // far better. Masking so many would leave data that's poorer in that word than its shuffles are.
+  results.push(climb_to_peak(space, Alignment(space)))
   results.max_by(alignment => alignment.score(space)) else panic("there's at least one restart")
 }
 

@@ -12,7 +12,7 @@ test "a search keeps the best of its restarts, which each get their own guess an
   space = Space(dataset, 8, :pairs)
   words = guess.enriched_words(space, restarts)
 
-  var results = List<Alignment>()
+  var results: List<Alignment> = [climb_to_peak(space, Alignment(space))]
   for restart in 0..restarts {
     var rng = random.stream(seed, restart)
     start = if 2 * restart < restarts {
