@@ -5,7 +5,13 @@ import motif { Background, Motif, Options, Strands, discover }
 import random { Rng }
 import ./draw { noise, plant }
 
-type Case = two_families | imperfect_copies | masked_noise | noise_with_any_mask | short_noise
+type Case =
+  | two_families
+  | imperfect_copies
+  | two_parts
+  | masked_noise
+  | noise_with_any_mask
+  | short_noise
 
 const quick = Options { width: 4, motifs: 6, restarts: 2, sweeps: 5 }
 
@@ -13,6 +19,7 @@ fn passes(case: Case) -> Bool {
   match case {
     :two_families => count_of_ten(separates_two_families) >= 9
     :imperfect_copies => count_of_ten(keeps_imperfect_copies) == 10
+    :two_parts => count_of_ten(finds_both_parts) >= 9
     :masked_noise => [(4, 1, 5), (8, 4, 2), (6, 1, 3), (8, 2, 3)].all(((width, within, motifs)) => {
       options = Options { width, motifs, strands: :both, mask_within: within }
       most_convincing(40, options, (edit rng) => noise(edit rng, 100, 200)) <= 6
@@ -72,6 +79,16 @@ fn keeps_imperfect_copies(edit rng: Rng) -> Bool {
   _ = plant(edit rng, edit sequences, "AGATAAGCGC", redrawn: 2)
   found = search(sequences, Options { width: 10 })[0]
   convinces_of(found, "AGATAAGCGC") and found.sites.size >= 90
+}
+
+fn finds_both_parts(edit rng: Rng) -> Bool {
+  var sequences = noise(edit rng, 200, 300)
+  _ = plant(edit rng, edit sequences[..20], "CACAGTG{".".repeat(23)}ACAAAAACC")
+  found = search(sequences, Options { width: 39 })[0]
+  found.verdict is :convincing
+    and 18 <= found.sites.size <= 25
+    and found.consensus().starts_with("CACAGTG")
+    and found.consensus().ends_with("ACAAAAACC")
 }
 
 // With few symbols or a short width, even a small `mask_within` masks much of the data by chance.
