@@ -134,3 +134,14 @@ test "a motif is found even if few of the sequences have it" {
   lookalikes = copies_of("TGACGTCATCGAGCTTAGCA", sequences)
   expect sites.all(site => lookalikes.has(site))
 }
+
+test "a motif in two parts is found whole, however far apart they are" (seed: u32) {
+  var rng = random.new(seed)
+  parts = noise(edit rng, 2, rng.between(9, 12))
+  words = noise(edit rng, 20, rng.between(1, 50)).map(gap => parts.join(gap))
+  width = words[0].size
+  holders = words.map(word => noise(edit rng, 2, rng.between(40, 80)).join(word))
+  sequences = holders + noise(edit rng, 100, width + 120)
+  found = discover(sequences, Options { width, trials: 1, sweeps: 2 })[0]
+  expect found.words.first_items(20) == words
+}
