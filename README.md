@@ -189,11 +189,11 @@ These hold for every call of `discover` that ends without a panic.
 
 `Alphabet.new` accepts exactly the alphabets that have a symbol, are ASCII and have no letter twice, and whose partners, if any are listed, are one symbol for each symbol and mutual. It keeps the partners that you list.
 
-**It isn't proved that a verdict can be trusted, or that the best motif is found.** The scores, the background model, the search's choice of sites and the randomness of the shuffles are only tested. A strong motif in two parts can be missed, unless you raise `restarts`.
+**It isn't proved that a verdict can be trusted, or that the best motif is found.** The scores, the background model, the search's choice of sites and the randomness of the shuffles are only tested.
 
 ## What's only tested
 
-- Planted motifs are found, even beside long repeats or when few sequences have them. It's a random search, so it can miss a faint motif, and can take a chance resemblance for a site.
+- Planted motifs are found, even beside long repeats, in two parts with other letters between, or when few sequences have them. It's a random search, so it can miss a faint motif, and can take a chance resemblance for a site.
 - Unrelated words in different sequences are separate motifs, and imperfect copies of one word are one (test/planted.sh). The search tries only a few ways of dividing the sites.
 - With `:both`, a motif that's planted on either strand is found once, with its sites on the right strands. It's reported the way round whose consensus comes first, and scores the same both ways round. A pairs with T or U, and C with G.
 - With `mask_within`, a motif that's planted three times in each sequence is found once, and another planted motif comes second (test/copies.sh).

@@ -8,7 +8,7 @@ import ./dataset { Dataset }
 import ./families { unblended }
 import ./guess
 import ./options { Options, background_for }
-import ./sampler { climb_to_peak, is_shared, min_sites, sample }
+import ./sampler { best_shift, climb_to_peak, is_shared, min_sites, sample }
 import ./sites { Site, has_window, is_open_site, one_per_sequence }
 import ./space { Space, are_tracks_of }
 import ./strands { end_to_end, first_way_round, folded, windows_survive_joining }
@@ -72,7 +72,9 @@ fn best_alignment(space: Space, options: Options, seed: u64) -> Alignment {
 fn climb_from_copies(space: Space, word: [u8]) -> Alignment {
   claim if space.tracks.size >= min_sites { is_shared(space, result) }
 
-  climb_to_peak(space, guess.only_at(space, word))
+  // If the word is one part of a motif, a climb could drop its copies before they'd slid to the
+  // rest.
+  climb_to_peak(space, best_shift(space, guess.only_at(space, word)))
 }
 
 pub spec fn is_searchable(dataset: Dataset, width: Int) -> Bool {
