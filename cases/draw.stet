@@ -10,6 +10,16 @@ pub fn noise(edit rng: Rng, count: Size, length: Size, letters: Str = "ACGT") ->
   )
 }
 
+// Each sequence has its own share of G and C, from 20% to 80%.
+pub fn uneven_noise(edit rng: Rng, count: Size, length: Size) -> List<Text> {
+  List.filled_by(count, _ => {
+    share = 0.2 + 0.6 * rng.float()
+    List
+      .filled_by(length, _ => (if rng.chance(share) { "GC" } else { "AT" })[rng.below(2)])
+      .utf8_lossy()
+  })
+}
+
 // Writes `word` at a random place in each sequence. In each copy, its dots and `redrawn` of its
 // columns are drawn afresh.
 pub fn plant(edit rng: Rng, edit sequences: [Text], word: Str, redrawn: Size = 0) -> List<Site> {

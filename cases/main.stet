@@ -3,12 +3,14 @@
 
 import motif { Background, Motif, Options, Strands, discover }
 import random { Rng }
-import ./draw { noise, plant }
+import ./draw { noise, plant, uneven_noise }
 
 type Case =
   | two_families
   | imperfect_copies
   | two_parts
+  | uneven_gc
+  | uneven_noise
   | masked_noise
   | noise_with_any_mask
   | short_noise
@@ -20,6 +22,12 @@ fn passes(case: Case) -> Bool {
     :two_families => count_of_ten(separates_two_families) >= 9
     :imperfect_copies => count_of_ten(keeps_imperfect_copies) == 10
     :two_parts => count_of_ten(finds_both_parts) >= 9
+    :uneven_gc => count_of_ten(finds_word_in_uneven_gc) >= 9
+    :uneven_noise => most_convincing(
+      40,
+      Options { width: 20 },
+      (edit rng) => uneven_noise(edit rng, 500, 200),
+    ) <= 6
     :masked_noise => [(4, 1, 5), (8, 4, 2), (6, 1, 3), (8, 2, 3)].all(((width, within, motifs)) => {
       options = Options { width, motifs, strands: :both, mask_within: within }
       most_convincing(40, options, (edit rng) => noise(edit rng, 100, 200)) <= 6
@@ -89,6 +97,15 @@ fn finds_both_parts(edit rng: Rng) -> Bool {
     and 18 <= found.sites.size <= 25
     and found.consensus().starts_with("CACAGTG")
     and found.consensus().ends_with("ACAAAAACC")
+}
+
+fn finds_word_in_uneven_gc(edit rng: Rng) -> Bool {
+  var sequences = uneven_noise(edit rng, 500, 200)
+  planted = plant(edit rng, edit sequences[..8], "TGACGTCATCGAGCTTAGCA")
+  found = search(sequences, Options { width: 20 })[0]
+  convinces_of(found, "TGACGTCATCGAGCTTAGCA")
+    and found.sites.size <= 12
+    and found.sites.first_items(8) == planted
 }
 
 // With few symbols or a short width, even a small `mask_within` masks much of the data by chance.

@@ -6,4 +6,4 @@ set -eu
 work=$(mktemp -d)
 trap 'rm -rf "$work"' EXIT
 stet build cases/main.stet -o "$work/cases"
-"$work/cases" masked_noise
+"$work/cases" masked_noise uneven_noise

@@ -5,4 +5,4 @@ set -eu
 work=$(mktemp -d)
 trap 'rm -rf "$work"' EXIT
 stet build cases/main.stet -o "$work/cases"
-"$work/cases" two_families imperfect_copies two_parts
+"$work/cases" two_families imperfect_copies two_parts uneven_gc
