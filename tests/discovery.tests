@@ -145,3 +145,32 @@ test "a motif in two parts is found whole, however far apart they are" (seed: u3
   found = discover(sequences, Options { width, trials: 1, sweeps: 2 })[0]
   expect found.words.first_items(20) == words
 }
+
+test "a long word in a few sequences convinces, however the sequences differ in composition" (
+  seed: u32,
+) {
+  (alphabet, background, strands) = each(
+    (motif.dna, motif.Background.pairs, motif.Strands.given),
+    (motif.dna, motif.Background.pairs, motif.Strands.both),
+    (motif.dna, motif.Background.letters, motif.Strands.given),
+    (motif.protein, motif.Background.letters, motif.Strands.given),
+  )
+
+  // Each sequence has its own mix of the alphabet's two halves. On both strands, the background
+  // takes partners as equally common, so there they're in the same half.
+  var rng = random.new(seed), symbols = copy alphabet.symbols.bytes
+  if strands is :both { symbols = copy "ATCG".bytes } else { rng.shuffle(edit symbols) }
+  halves = symbols.chunks(symbols.size / 2).map(half => half.utf8_lossy())
+  var sequences = List.filled_by(200, _ => {
+    tenths = rng.between(1, 9)
+    noise(edit rng, 1, 60, halves[0].repeat(tenths) + halves[1].repeat(10 - tenths))[0]
+  })
+
+  word = noise(edit rng, 1, 30, alphabet.symbols)[0]
+  for edit text in sequences[..8] { text = text[..15] + word + text[45..] }
+  options = Options { width: 30, alphabet, background, strands, trials: 1, sweeps: 2 }
+  found = discover(sequences, options)[0]
+  expect found.sites.count(site => site.sequence < 8 and site.start == 15) == 8
+  expect found.verdict == :convincing
+  expect found.sites.size <= 12  // A few windows may resemble the word by chance.
+}
