@@ -1,7 +1,7 @@
 # Notes
 
 ## Open questions
-None.
+- With `:both`, should a sequence's background allow for one strand being richer in a letter than the other? Today it doesn't, since an earlier ticket has it fitted to both strands together. Uneven GC is allowed for, but sequences that have far more A than T, or C than G, can still hide a motif there. Mending that would change more scores on both strands.
 
 ## Rules that must always hold
 1. Each column's counts add up to the number of reported sites.
@@ -25,6 +25,9 @@ None.
 - An unconvincing motif is returned and masked like any other, and the search goes on.
 - A sequence that's empty or too short gets no site, and keeps its number.
 - For each motif, the background is fitted to what's still unmasked, and that's what is shuffled. Masked and unknown positions stay in place, and each stretch between them is shuffled by itself.
+- A score is log2 of the chance that one pattern spells the words, over the number of ways to choose that many of the sequences with room, and for each site, over its sequence's number of windows and its word's chance in that sequence's background. With k symbols, a symbol's frequency f is (its count + 1) / (all letters + k), and a pattern's column has a Dirichlet prior of f √k.
+- Each sequence has its own background, in which a symbol's share is (f + u × its count there) / (1 + u × the letters there). The unevenness u is the chi-squared of the sequences' counts against f, less k − 1 for each sequence that has an unmasked symbol, over (k − 1) × all letters. If that isn't positive, u is 0, and the sequences share one background.
+- Under `:pairs`, the next symbol's chance is in proportion to its share times the pair's lift. That's how often the pair occurs in all the data, over how often each sequence's shares predict it after the first symbol, with 50 k times the second symbol's f added to both.
 - In README.md's rule for families, the matches within a group are the mean of the two groups' own averages, whatever their sizes. The family that's kept may then slide and gain sites. It gives up any that overlap the other family's, as long as it keeps two.
 - A tie in the consensus goes to the symbol that's first in the alphabet.
 - A caller's own alphabet is ASCII, has no letter twice, and tells upper case from lower.
@@ -33,7 +36,7 @@ None.
 - A site's start and end count along the sequence as it was written, on either strand. A site whose letters read the same on both strands is forward.
 - An ambiguous letter, or an earlier motif's site or masked copy, blocks its positions on both strands.
 - Of the two ways round that a motif can be written, the one reported has the consensus that's first in the alphabet's order. If the two are the same, it's the way that the search found.
-- With `:both`, the background is fitted to the unmasked sequences and their reverse complements together, and each site is picked from twice as many places, even if it reads the same on both strands.
+- With `:both`, the background is fitted to the unmasked sequences and their reverse complements together, with each such pair as one sequence, and each site is picked from twice as many places, even if it reads the same on both strands.
 - With `:both`, a motif scores the same both ways round. Under `:pairs`, a word's chance depends a little on the end that it's read from, even after that fit. So the background gives a word the mean of its own chance and its reverse complement's. These means still add up to 1 over all words.
 - A copy is `width` symbols in a row, with no ambiguous letter, that differ from the reported consensus in at most `mask_within` columns. With `:both`, it's enough that their reverse complement does.
 - Copies are judged on the sequences as they were written, and not on what earlier motifs left. So they may overlap each other or any motif's sites, and may lie in a sequence where the motif has no site.

@@ -55,6 +55,8 @@ sequence 6 at 11
 
 A background that you name always wins. If you name none, it follows the alphabet, even when you copy the options with another one. An alphabet of your own gets `:pairs`, even if it has the same letters as `motif.protein`.
 
+Each sequence is judged against its own composition, as far as the sequences differ by more than chance. So a run of A and T is no surprise in a promoter that's poor in G and C. NOTES.md says how scores are worked out.
+
 | A `Motif` has | What it is |
 |-|-|
 | `sites` | Each is `sequences[site.sequence][site.start..site.end]`, read on `site.strand`, which is `:forward` or `:reverse`. A sequence has one or none |
@@ -72,6 +74,7 @@ These can mislead you:
 - **Duplicates.** Remove them first, since all that they share looks like a motif. With `:both`, a sequence and its reverse complement are duplicates too.
 - **Several copies in a sequence.** Only one of them is a site. Without `mask_within` the rest aren't masked, so the motif comes back as your next one.
 - **Strands.** Unless you ask for `:both`, only the given strand is searched, so a motif that lies on both can come back as two motifs, or as a blend of itself and its reverse complement if those are too alike or too few to be families.
+- **Lopsided strands.** With `:both`, the background takes partners as equally common. So sequences with far more A than T, or C than G, can hide a motif that `:given` finds.
 - **Runs of one letter.** Under `:letters`, which is the default for proteins, mere runs such as QQQQQQ can convince. Name `:pairs` to allow for them.
 - **Short peptides under `:pairs`.** Below about 20 letters, few other orders keep their pairs. So the shuffles still hold the motif, and even a clear one can be unconvincing.
 - **A short motif in long sequences.** It can be missed however many copies it has, if chance also puts it in a good share of the sequences, as with 6 letters of DNA in 1,000. Trim the sequences.
@@ -193,7 +196,7 @@ These hold for every call of `discover` that ends without a panic.
 
 ## What's only tested
 
-- Planted motifs are found, even beside long repeats, in two parts with other letters between, or when few sequences have them. It's a random search, so it can miss a faint motif, and can take a chance resemblance for a site.
+- Planted motifs are found, even beside long repeats, in two parts with other letters between, when few sequences have them, or when the sequences differ widely in composition. It's a random search, so it can miss a faint motif, and can take a chance resemblance for a site.
 - Unrelated words in different sequences are separate motifs, and imperfect copies of one word are one (test/planted.sh). The search tries only a few ways of dividing the sites.
 - With `:both`, a motif that's planted on either strand is found once, with its sites on the right strands. It's reported the way round whose consensus comes first, and scores the same both ways round. A pairs with T or U, and C with G.
 - With `mask_within`, a motif that's planted three times in each sequence is found once, and another planted motif comes second (test/copies.sh).

@@ -68,9 +68,9 @@ pub fn Alignment.score(self, space: Space) -> F64 {
     }
   }
 
-  for track, choice in @windows {
-    if choice is some(window) {
-      total += base_odds(space.model, space.word(track, window), space.tracks[track].starts.size)
+  for index, track in space.tracks {
+    if @windows[index] is some(window) {
+      total += base_odds(space.model, track.sequence, space.word(index, window), track.starts.size)
     }
   }
 

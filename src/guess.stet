@@ -66,25 +66,28 @@ pub fn enriched_words(space: Space, count: Int) -> List<List<u8>> {
   while size < space.width and base.pow(size) < window_count { size += 1 }
 
   // A sequence has at most one site, so a repeat such as CAGCAGCAG counts as one copy of each word.
-  var numbers = List<Int>()
+  var holdings = List<Holding>()
   for track in space.tracks {
     var held = track.starts.map(start => to_number(middle(space, track, start, size), base))
     held.sort_by_int(number => number)
     held.dedup()
-    numbers.append(held)
+    for number in held { holdings.push(Holding { number, sequence: track.sequence }) }
   }
 
-  numbers.sort_by_int(number => number)
+  holdings.sort_by_int(holding => holding.number)
   var enriched = List<Candidate>()
-  for copies in numbers.chunks_by(number => number) {
+  for copies in holdings.chunks_by(holding => holding.number) {
     if copies.size < 2 { continue }
     seen = F64(copies.size)
-    chance = space.model.log_probability(to_word(copies[0], base, size)).exp()
-    expected = F64(window_count) * chance
+    word = to_word(copies[0].number, base, size)
+
+    // Like a score, this goes by the backgrounds of the sequences that have the word.
+    log_chance = copies.sum(holding => space.model.log_probability(holding.sequence, word)) / seen
+    expected = F64(window_count) * log_chance.exp()
     if seen > expected {
       // This is the log likelihood ratio of a Poisson count.
       surprise = seen * (seen / expected).ln() - (seen - expected)
-      enriched.push(Candidate { number: copies[0], surprise })
+      enriched.push(Candidate { number: copies[0].number, surprise })
     }
   }
 
@@ -92,6 +95,7 @@ pub fn enriched_words(space: Space, count: Int) -> List<List<u8>> {
   enriched[..min(count, enriched.size)].map(candidate => to_word(candidate.number, base, size))
 }
 
+data Holding { number: Int, sequence: Size }
 data Candidate { number: Int, surprise: F64 }
 
 fn to_number(word: [u8], base: Int) -> Int {

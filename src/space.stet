@@ -69,15 +69,17 @@ fn Track.new(sequence: Size, codes: [u8], width: Width, model: Model) -> Track {
     sequence,
     codes,
     stretches: stretches(codes).filter(stretch => stretch.end - stretch.start >= width),
-    base_odds: starts.map(start => F32(base_odds(model, codes[start..start + width], starts.size))),
+    base_odds: starts.map(
+      start => F32(base_odds(model, sequence, codes[start..start + width], starts.size))
+    ),
     starts,
   }
 }
 
-// A site counts for more if the background seldom spells its word, and for less if it was picked
-// from among many windows.
-pub fn base_odds(model: Model, word: [u8], window_count: Size) -> F64 {
-  -model.log_probability(word) - F64(window_count).ln()
+// A site counts for more if its sequence's background seldom spells its word, and for less if it
+// was picked from among many windows.
+pub fn base_odds(model: Model, sequence: Size, word: [u8], window_count: Size) -> F64 {
+  -model.log_probability(sequence, word) - F64(window_count).ln()
 }
 
 pub fn Space.word(self, track: Size, window: Size) -> [u8] {

@@ -14,27 +14,67 @@ fn letter_chance(sequences: [List<u8>], symbols: Str, letter: u8) -> F64 {
   F64(seen + 1) / F64(total + symbols.size)
 }
 
-fn chance_after(sequences: [List<u8>], symbols: Str, previous: u8, letter: u8) -> F64 {
-  var total = 50.0 * F64(symbols.size)
-  var seen = total * letter_chance(sequences, symbols, letter)
-  for sequence in sequences {
+fn letters_of(sequence: [u8]) -> List<u8> { sequence.filter(letter => letter != gap) }
+
+fn unevenness(sequences: [List<u8>], symbols: Str) -> F64 {
+  filled = sequences.map(sequence => letters_of(sequence)).filter(own => not own.is_empty())
+  var chi_squared = 0.0
+  for letter in symbols.bytes {
+    chance = letter_chance(sequences, symbols, letter)
+    for own in filled {
+      expected = F64(own.size) * chance
+      chi_squared += (F64(own.count(other => other == letter)) - expected).powi(2) / expected
+    }
+  }
+
+  excess = chi_squared - F64(filled.size * (symbols.size - 1))
+  if excess <= 0.0 {
+    0.0
+  } else {
+    excess / F64(filled.sum(own => own.size) * (symbols.size - 1))
+  }
+}
+
+// Each sequence's share of each symbol.
+fn all_shares(sequences: [List<u8>], symbols: Str) -> List<Map<u8, F64>> {
+  weight = unevenness(sequences, symbols)
+  sequences.map(own => Map.of(symbols.bytes, letter => {
+    seen = weight * F64(own.count(other => other == letter))
+    total = weight * F64(letters_of(own).size)
+    (letter, (letter_chance(sequences, symbols, letter) + seen) / (1.0 + total))
+  }))
+}
+
+// With both strands, each of the sequences is followed by a gap and its reverse complement.
+data Fitted { sequences: List<List<u8>>, shares: List<Map<u8, F64>>, options: Options }
+
+fn Fitted.share(self, sequence: Int, letter: u8) -> F64 {
+  @shares[sequence].get(letter) else panic("it's a symbol")
+}
+
+fn Fitted.lift(self, previous: u8, letter: u8) -> F64 {
+  symbols = @options.alphabet.symbols
+  var seen = 50.0 * F64(symbols.size) * letter_chance(@sequences, symbols, letter)
+  var expected = seen
+  for index, sequence in @sequences {
     for at in 1..sequence.size {
-      if sequence[at - 1] == previous and sequence[at] != gap { total += 1.0 }
+      if sequence[at - 1] == previous and sequence[at] != gap { expected += @share(index, letter) }
       if sequence[at - 1] == previous and sequence[at] == letter { seen += 1.0 }
     }
   }
 
-  seen / total
+  seen / expected
 }
 
-fn word_chance(sequences: [List<u8>], word: [u8], options: Options) -> F64 {
-  symbols = options.alphabet.symbols
+fn Fitted.word_chance(self, sequence: Int, word: [u8]) -> F64 {
   var chance = 1.0
   for column, letter in word {
-    chance *= if options.background is :pairs and column > 0 {
-      chance_after(sequences, symbols, word[column - 1], letter)
-    } else {
-      letter_chance(sequences, symbols, letter)
+    chance *= @share(sequence, letter)
+    if @options.background is :pairs and column > 0 {
+      previous = word[column - 1]
+      chance *= @lift(previous, letter) / @options.alphabet.symbols.bytes.sum(
+        next => @share(sequence, next) * @lift(previous, next)
+      )
     }
   }
 
@@ -51,25 +91,23 @@ fn plain_odds(sequences: [List<u8>], sites: [Site], options: Options) -> F64 {
   with_room = sequences.count(sequence => count_windows(sequence, options.width) > 0)
   words = sites.map(site => read_site(sequences[site.sequence], site))
   is_both = options.strands is :both
-  fitted = if is_both {
-    sequences + sequences.map(sequence => turned(sequence))
-  } else {
-    copy sequences
-  }
+  searched = sequences.map(own => if is_both { own + [gap] + turned(own) } else { own })
+  fitted = Fitted { sequences: searched, shares: all_shares(searched, symbols), options }
 
   var odds = 1.0
   for earlier, word in words {
     odds *= F64(earlier + 1) / F64(with_room - earlier)
-    odds /= F64(count_windows(sequences[sites[earlier].sequence], options.width))
+    sequence = sites[earlier].sequence
+    odds /= F64(count_windows(sequences[sequence], options.width))
     if is_both { odds /= 2.0 }  // There are twice as many places.
     odds /= if is_both {
-      (word_chance(fitted, word, options) + word_chance(fitted, turned(word), options)) / 2.0
+      (fitted.word_chance(sequence, word) + fitted.word_chance(sequence, turned(word))) / 2.0
     } else {
-      word_chance(fitted, word, options)
+      fitted.word_chance(sequence, word)
     }
 
     for column, letter in word {
-      alone = letter_chance(fitted, symbols, letter)
+      alone = letter_chance(searched, symbols, letter)
       agreeing = words[..earlier].count(other => other[column] == letter)
       odds *= (F64(agreeing) + prior_weight * alone) / (F64(earlier) + prior_weight)
     }

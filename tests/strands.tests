@@ -115,7 +115,7 @@ test "RNA pairs A with U, and its ambiguous letters block both strands" {
   found = discover(["NNuguaaauaN", "UAUUUACA", "CCNCC"], Options { ..both(8), alphabet: rna })[0]
   expect found.sites.map(site => site.sequence) == [0, 1]
   expect places(found) == ["2..10 reverse", "0..8 forward"]
-  expect found.words == ["UAUUUACA", "UAUUUACA"] and found.score.to_fixed(4) == "4.4889"
+  expect found.words == ["UAUUUACA", "UAUUUACA"] and found.score.to_fixed(4) == "2.5320"
 }
 
 test "an alphabet of my own is read by its partners" {
