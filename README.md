@@ -154,6 +154,7 @@ This prints GATTAC and then CCGTGA. Without `mask_within`, the second motif is G
 - A site is always masked, even if it's too far from the consensus to be a copy.
 - A later motif's shuffles are kept free of copies, as what's left of your data is. So noise seldom convinces, whatever the value.
 - **Keep it small,** such as 1 or 2 for a width of 10. From about a third of the width, much of your DNA is a copy by chance, and a later motif loses the sites that are masked with it.
+- **A width that's too large defeats it.** The spare columns count as mismatches, so most copies aren't masked, and the motif comes back, convincing. To tell, look at the first motif's `counts`. In a real column one symbol has nearly all of the sites, but in a spare one, at either end, the commonest has about half or fewer. For AGATAAGC in 40 sequences at width 12, the columns' largest counts were 17, 20, 14 and 22, and then eight 40s. Search again with `width` less the spare columns at the ends. Raising `mask_within` instead would mask more by chance.
 
 It adds up to about a tenth to a later motif's time.
 
