@@ -147,8 +147,8 @@ fn find_motifs(dataset: Dataset, options: Options) -> List<Motif> {
 
   claim if result.size < options.motifs { count_open(dataset, options, result) < 2 }
   claim are_compared_fairly(result, dataset, options)
-  claim first_motif(dataset, options) returns _
-    and identical(result.first(), first_motif(dataset, options))
+  claim first_motif(dataset, Banned(dataset), options) returns _
+    and identical(result.first(), first_motif(dataset, Banned(dataset), options))
 
   var remaining = copy dataset, banned = Banned(dataset)
   var found = List<Motif>(), rng = random.new(options.seed)
@@ -166,8 +166,8 @@ fn find_motifs(dataset: Dataset, options: Options) -> List<Motif> {
         and banned == Banned(dataset)
         and identical(rng, random.new(options.seed))
     } else {
-      first_motif(dataset, options) returns _
-        and identical(found.first(), first_motif(dataset, options))
+      first_motif(dataset, Banned(dataset), options) returns _
+        and identical(found.first(), first_motif(dataset, Banned(dataset), options))
     }
 
     invariant every earlier in found {
