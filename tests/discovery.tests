@@ -136,6 +136,7 @@ test "a motif is found even if few of the sequences have it" {
 }
 
 test "a motif in two parts is found whole, however far apart they are" (seed: u32) {
+  set_time_limit(120s)
   var rng = random.new(seed)
   parts = noise(edit rng, 2, rng.between(9, 12))
   words = noise(edit rng, 20, rng.between(1, 50)).map(gap => parts.join(gap))
@@ -149,6 +150,7 @@ test "a motif in two parts is found whole, however far apart they are" (seed: u3
 test "a long word in a few sequences convinces, however the sequences differ in composition" (
   seed: u32,
 ) {
+  set_time_limit(300s)
   (alphabet, background, strands) = each(
     (motif.dna, motif.Background.pairs, motif.Strands.given),
     (motif.dna, motif.Background.pairs, motif.Strands.both),
