@@ -1,5 +1,7 @@
 # Reviews
 
+These describe the commits that they name. Bugs 1 to 4 have since been mended.
+
 ## 2027-01-08, of commit 630fefc
 
 I called an optimized build from a program that isn't committed, and found two bugs.
