@@ -1,5 +1,6 @@
 import ./src/shuffle { shuffled }
-import ./tests/planted { noise, plain_copies }
+import /support/draw { noise }
+import /support/plain_copies { plain_copies }
 
 // Counting how often noise convinces takes hundreds of runs to show a slightly weaker trial, so
 // this repeats each search and compares exactly. It uses noise, where more effort still pays.

@@ -3,21 +3,10 @@
 // strands to search.
 
 import motif
-import random { Rng }
+import random
+import /support/draw { noise, plant }
 
 const word = "TGACGTCATCGA"
-
-fn make_sequence(length: Size, has_site: Bool, edit rng: Rng) -> Text {
-  var letters = List.filled_by(length, _ => "ACGT"[rng.below(4)])
-  if has_site {
-    start = rng.between(0, length - word.size)
-    for column, letter in word.bytes {
-      if rng.chance(0.9) { letters[start + column] = letter }
-    }
-  }
-
-  letters.utf8_lossy()
-}
 
 fn main() -> u8 {
   args = Env.args()
@@ -27,7 +16,8 @@ fn main() -> u8 {
   if length < word.size { return usage() }
 
   var rng = random.new(1)
-  sequences = List.filled_by(count, index => make_sequence(length, index % 2 == 0, edit rng))
+  var sequences = noise(edit rng, count, length)
+  _ = plant(edit rng, edit sequences[..count / 2], word, redrawn: 1)
   began = Clock.monotonic()
   for found in motif.discover(sequences, motif.Options { width: word.size, strands }) {
     Console.print("{found.consensus()} has {found.sites.size} sites, and is {found.verdict}")

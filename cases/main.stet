@@ -3,7 +3,7 @@
 
 import motif { Background, Motif, Options, Strands, discover }
 import random { Rng }
-import ./draw { noise, plant, uneven_noise }
+import /support/draw { noise, plant, uneven_noise }
 
 type Case =
   | two_families

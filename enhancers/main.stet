@@ -4,44 +4,38 @@
 
 import motif
 import random { Rng }
+import /support/draw { noise, plant }
 
 const repeated_word = "AGATAAGCGC"
 const other_word = "ATGACACGTG"
 const width = 10
-const length = 200
 
-// Redraws one of the word's letters, and puts it on a random strand.
-fn imperfect(word: Str, edit rng: Rng) -> List<u8> {
-  var letters = copy word.bytes
-  letters[rng.below(width)] = "ACGT"[rng.below(4)]
-  if rng.chance(0.5) { return letters }
-  letters.reversed().map(letter => "TGCA"["ACGT".find(letter) else panic("the words are DNA")])
-}
-
-fn make_sequence(words: [Str], edit rng: Rng) -> Text {
-  var letters = List.filled_by(length, _ => "ACGT"[rng.below(4)]), starts = List<Int>()
-  for word in words {
-    var start = rng.between(0, length - width)
-    while starts.any(taken => (taken - start).abs() < width) {
-      start = rng.between(0, length - width)
-    }
-
-    letters[start..start + width].copy_from(imperfect(word, edit rng))
-    starts.push(start)
+fn draw_enhancers(edit rng: Rng) -> List<Text> {
+  var sequences = noise(edit rng, 40, 200), taken = List<motif.Site>()
+  for (word, count) in [
+    (repeated_word, 40),
+    (repeated_word, 40),
+    (repeated_word, 40),
+    (other_word, 28),
+  ] {
+    taken += plant(
+      edit rng,
+      edit sequences[..count],
+      word,
+      redrawn: 1,
+      strands: :both,
+      clear_of: taken,
+    )
   }
 
-  letters.utf8_lossy()
+  sequences
 }
 
 fn main() {
-  words = [repeated_word, repeated_word, repeated_word, other_word]
   options = motif.Options { width, motifs: 2, strands: :both }
   var rng = random.new(1)
   for _ in 0..10 {
-    sequences = List.filled_by(40, index => {
-      make_sequence(words[..if index < 28 { 4 } else { 3 }], edit rng)
-    })
-
+    sequences = draw_enhancers(edit rng)
     plain = motif.discover(sequences, options)
     masked = motif.discover(sequences, motif.Options { ..options, mask_within: 1 })
     before = "{plain[0].consensus()} {plain[1].consensus()}"

@@ -5,6 +5,7 @@
 
 import motif
 import random
+import /support/draw { noise }
 
 fn main() -> u8 {
   args = Env.args()
@@ -20,7 +21,7 @@ fn main() -> u8 {
 
   var rng = random.new(1)
   for seed in 0..runs {
-    sequences = List.filled_by(15, _ => List.filled_by(80, _ => "ACGT"[rng.below(4)]).utf8_lossy())
+    sequences = noise(edit rng, 15, 80)
     found = motif.discover(sequences, motif.Options { ..options, seed })[options.motifs - 1]
     rank = found.shuffled_scores.count(score => found.score - score <= 1e-6)
     Console.print("{rank} {found.verdict} {found.score} {found.shuffled_scores} {found.sites}")

@@ -1,5 +1,6 @@
 import ./alphabet { dna }
 import ./dataset { encode }
+import /support/draw { Letter, texts_of }
 
 test "a guess is made around the word that's most surprising, which needn't be the commonest" {
   texts: List<Text> = ["AAAAAACGTAAAAA", "ACGTAAAAAAAAAA", "AAAAAAAAACGTAA", "AAAACGAAAAAAAA"]
@@ -14,11 +15,8 @@ test "no word is offered if none recurs" {
   expect enriched_words(Space(encode(["AC", "GT"], dna), 2, :letters), 3).is_empty()
 }
 
-type Letter = a | c | g | t | n
-
 test "a word is only offered if two sequences have it" (letters: List<List<Letter>>) {
-  texts = letters.map(sequence => sequence.map(letter => letter.name).join(""))
-  space = Space(encode(texts, dna), each(1, 3, 8), :pairs)
+  space = Space(encode(texts_of(letters), dna), each(1, 3, 8), :pairs)
   for word in enriched_words(space, 5) {
     expect space.tracks.count(track => track.codes.contains(word)) >= 2
   }

@@ -1,7 +1,7 @@
 import ./alphabet { dna }
 import ./dataset { encode }
 import ./guess { at_random }
-import ../tests/planted { noise }
+import /support/draw { noise }
 
 fn aligned(space: Space, windows: [Size?]) -> Alignment {
   var alignment = Alignment(space)

@@ -1,7 +1,7 @@
 import random { Rng }
 import ./alphabet { dna, partners_of }
 import ./dataset { encode }
-import ../tests/planted { noise }
+import /support/draw { noise, plant }
 
 test "a search keeps the best of its restarts, which each get their own guess and every sweep" {
   (restarts, sweeps) = each((1, 400), (5, 100), (40, 1))
@@ -30,22 +30,15 @@ test "a search keeps the best of its restarts, which each get their own guess an
     == unblended(space, best).score(space) / F64(2).ln()
 }
 
-// Writes exact copies of one random word into the first `count` sequences, and expects a search to
-// report them all. It has few sweeps, so it can't rely on luck.
-fn expect_word_found(edit rng: Rng, texts: [Text], count: Size) {
-  var dataset = encode(texts, dna)
-  word = List.filled_by(16, _ => u8(rng.below(4)))
-  starts = List.filled_by(count, sequence => rng.between(0, texts[sequence].size - word.size))
-  for sequence, start in starts {
-    dataset.sequences[sequence][start..start + word.size].copy_from(word)
-  }
-
+// Plants one random word in the first `count` sequences, and expects a search to report every one
+// of those sites. It has few sweeps, so it can't rely on luck.
+fn expect_word_found(edit rng: Rng, take texts: List<Text>, count: Size) {
+  var sequences = texts
+  word = noise(edit rng, 1, 16)[0]
+  planted = plant(edit rng, edit sequences[..count], word)
   options = Options { width: word.size, sweeps: 2 }
-  find = search(dataset, options, rng.next()) else panic("every sequence has room")
-  for sequence, start in starts {
-    expect find.sites.has(Site { sequence, start, end: start + word.size })
-  }
-
+  find = search(encode(sequences, dna), options, rng.next()) else panic("every sequence has room")
+  for site in planted { expect find.sites.has(site) }
   expect find.score > 0.0  // So they aren't lost among chance sites.
 }
 

@@ -2,12 +2,7 @@ import ./alphabet { dna, hidden, partners_of }
 import ./copies { find_copies }
 import ./dataset { encode }
 import ./sites { mask }
-
-type Letter = a | c | g | t | n
-
-fn dataset_of(sequences: [List<Letter>]) -> Dataset {
-  encode(sequences.map(letters => letters.map(letter => letter.name).join("")), dna)
-}
+import /support/draw { Letter, texts_of }
 
 fn sorted_pairs(codes: [u8]) -> List<(u8, u8)> {
   var pairs = List<(u8, u8)>()
@@ -20,7 +15,7 @@ test "a shuffle keeps each sequence's gaps and composition" (
   seed: u32,
 ) {
   background = each(Background.all)
-  dataset = dataset_of(sequences)
+  dataset = encode(texts_of(sequences), dna)
   var rng = random.new(seed)
   control = shuffled(dataset, background, Banned(dataset), edit rng)
   expect control.sequences.size == sequences.size

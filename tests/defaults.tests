@@ -2,7 +2,7 @@
 
 import motif { Alphabet, Background, Options, discover, dna, protein, rna }
 import random
-import ./planted { noise }
+import /support/draw { noise }
 
 const peptides: List<Text> = [
   "HPQFAKL", "SHPQFTG", "MDHPQFR", "WEVHPQF", "HPQFNYS", "GHPQFIC", "TLHPQFE", "KASHPQF",

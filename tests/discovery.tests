@@ -1,6 +1,6 @@
 import motif { Alphabet, BadLetter, Options, Site, discover }
 import random
-import ./planted { noise, plant }
+import /support/draw { noise, plant }
 
 fn quick(width: Int) -> Options { Options { width, trials: 1, restarts: 3, sweeps: 30 } }
 
@@ -24,7 +24,7 @@ fn copies_of(word: Str, sequences: [Text]) -> List<Site> {
 test "an imperfect motif is found, and the sequences that lack it get no site" {
   var rng = random.new(each(1..4))
   var sequences = noise(edit rng, 20, 60)
-  planted = plant(edit rng, edit sequences[..14], "TGACGTCATCGAGCTT", 0, 60)
+  planted = plant(edit rng, edit sequences[..14], "TGACGTCATCGAGCTT", redrawn: 1)
   found = discover(sequences, Options { ..quick(16), background: each(motif.Background.all) })
   expect found.size == 1
   expect found[0].consensus() == "TGACGTCATCGAGCTT"
@@ -35,8 +35,8 @@ test "an imperfect motif is found, and the sequences that lack it get no site" {
 test "masking the stronger motif lets the weaker one be found" {
   var rng = random.new(1)
   var sequences = noise(edit rng, 20, 70)
-  stronger = plant(edit rng, edit sequences, "TGACGTCATCGAGCTT", 0, 35)
-  weaker = plant(edit rng, edit sequences[..13], "CCATAAGGTTAGACTC", 35, 70)
+  stronger = plant(edit rng, edit sequences, "TGACGTCATCGAGCTT", redrawn: 1)
+  weaker = plant(edit rng, edit sequences[..13], "CCATAAGGTTAGACTC", redrawn: 1, clear_of: stronger)
   found = discover(sequences, Options { ..quick(16), motifs: 2 })
   expect found.size == 2 and found[0].sites == stronger and found[1].sites[..13] == weaker
   expect found[1].sites == copies_of("CCATAAGGTTAGACTC", sequences)
@@ -45,7 +45,8 @@ test "masking the stronger motif lets the weaker one be found" {
 test "a motif is found in proteins" {
   var rng = random.new(1)
   var sequences = noise(edit rng, 12, 50, motif.protein.symbols)
-  planted = plant(edit rng, edit sequences[..10], "GPSGCGKT", 0, 50, motif.protein.symbols)
+  planted =
+    plant(edit rng, edit sequences[..10], "GPSGCGKT", redrawn: 1, letters: motif.protein.symbols)
   background = each(motif.Background.all)
   found = discover(sequences, Options { ..quick(8), alphabet: motif.protein, background })
   expect found[0].consensus() == "GPSGCGKT"
@@ -57,7 +58,7 @@ test "a motif is found in proteins" {
 test "the background keeps a skewed composition from passing for the motif" {
   var rng = random.new(1)
   var sequences = noise(edit rng, 20, 60, "AAAAAAAAAAAACGT")
-  _ = plant(edit rng, edit sequences[..10], "CGTGCTGC", 0, 60)
+  _ = plant(edit rng, edit sequences[..10], "CGTGCTGC", redrawn: 1)
   expect discover(sequences, Options { width: 8 })[0].consensus() == "CGTGCTGC"
 }
 
@@ -111,14 +112,14 @@ test "the seed alone decides what chance picks" {
 test "a motif is found quickly even if its sites are a tiny share of the windows" {
   var rng = random.new(each(1..4))
   var sequences = noise(edit rng, 10, 3000)
-  planted = plant(edit rng, edit sequences, "TGACGTCATCGAGCTT", 0, 3000)
+  planted = plant(edit rng, edit sequences, "TGACGTCATCGAGCTT", redrawn: 1)
   expect discover(sequences, Options { ..quick(16), sweeps: 2 })[0].sites == planted
 }
 
 test "a long repeat in one sequence doesn't hide a motif that the others share" {
   var rng = random.new(each(1..4))
   var sequences = noise(edit rng, 10, 3000)
-  planted = plant(edit rng, edit sequences, "TGACGTCATCGAGCTT", 0, 3000)
+  planted = plant(edit rng, edit sequences, "TGACGTCATCGAGCTT", redrawn: 1)
   sequences.push("CAG".repeat(40))
   expect discover(sequences, Options { ..quick(16), sweeps: 2 })[0].sites == planted
 }
@@ -126,7 +127,7 @@ test "a long repeat in one sequence doesn't hide a motif that the others share" 
 test "a motif is found even if few of the sequences have it" {
   var rng = random.new(each(1..4))
   var sequences = noise(edit rng, 2000, 40)
-  planted = plant(edit rng, edit sequences[..10], "TGACGTCATCGAGCTTAGCA", 0, 40)
+  planted = plant(edit rng, edit sequences[..10], "TGACGTCATCGAGCTTAGCA", redrawn: 1)
   sites = discover(sequences, quick(20))[0].sites
   expect sites[..10] == planted
 

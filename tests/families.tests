@@ -2,7 +2,7 @@
 
 import motif { Options, Strands, discover, protein }
 import random
-import ./planted { noise, plant }
+import /support/draw { noise, plant }
 
 test "two families of peptides are two motifs" {
   peptides: List<Text> = [
@@ -39,7 +39,7 @@ test "imperfect copies of unrelated words are one motif for each word" {
   words = noise(edit rng, rng.between(1, 3), 20)
   groups = words.map(word => {
     var sequences = noise(edit rng, 15, 30)
-    _ = plant(edit rng, edit sequences, word, 0, 30)
+    _ = plant(edit rng, edit sequences, word, redrawn: 1)
     sequences
   })
 

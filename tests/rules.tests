@@ -2,9 +2,10 @@
 
 import motif { Alphabet, Background, Options, Strands, discover }
 import random
-import ./planted { noise, plain_copies, read_site, turned }
+import /support/draw { Letter, noise, texts_of }
+import /support/plain_copies { plain_copies }
+import /support/reading { read_site, turned }
 
-type Letter = a | c | g | t | n
 type SmallWidth = Int where 1 <= it <= 5
 type FewMismatches = Int where 0 <= it <= 3
 
@@ -16,7 +17,7 @@ test "the rules hold for any sequences" (
   within: FewMismatches,
 ) {
   strands = each(Strands.all)
-  sequences = letters.map(sequence => sequence.map(letter => letter.name).join(""))
+  sequences = texts_of(letters)
   options = Options {
     width,
     background,

@@ -3,7 +3,9 @@
 
 import motif { Background, Options, Site, Strands, discover }
 import random
-import ./planted { noise, plain_copies, read_site, turned }
+import /support/draw { noise }
+import /support/plain_copies { plain_copies }
+import /support/reading { read_site, turned }
 
 // This is an unknown letter in proteins. Here it also crosses out earlier sites and copies.
 const gap: u8 = '*'

@@ -3,8 +3,9 @@
 import motif {
   Alphabet, Background, BadLetter, Motif, NoPartners, Options, Site, Strand, discover, protein, rna,
 }
-import random { Rng }
-import ./planted { noise, turned }
+import random
+import /support/draw { noise, plant }
+import /support/reading { turned }
 
 fn both(width: Int) -> Options { Options { width, strands: :both, background: :letters } }
 
@@ -146,31 +147,12 @@ test "an alphabet without partners fails, whatever the sequences are" {
 
 expect discover(["ACGT", "AC-T"], both(4)) fails BadLetter { sequence: 1, position: 2 }
 
-// Writes a word, with one letter changed, at a random place and on a random strand.
-fn plant_on_either_strand(edit rng: Rng, edit sequences: [Text], word: Str) -> List<Site> {
-  var sites = List<Site>()
-  for sequence, edit text in sequences {
-    var changed = copy word.bytes, bytes = copy text.bytes
-    column = rng.below(word.size)
-    changed[column] = "ACGT".bytes.filter(letter => letter != word[column])[rng.below(3)]
-    start = rng.between(0, text.size - word.size)
-    site = Site { sequence, start, end: start + word.size, strand: Strand.all[rng.below(2)] }
-    bytes[start..site.end].copy_from(
-      if site.strand is :forward { changed } else { turned(changed) }
-    )
-    text = bytes.utf8_lossy()
-    sites.push(site)
-  }
-
-  sites
-}
-
 test "a motif that's planted on either strand is found once, with its sites on the right strands" {
   set_time_limit(1200s)
   var rng = random.new(1), reported = 0
   for _ in 0..10 {
     var sequences = noise(edit rng, 30, 200)
-    planted = plant_on_either_strand(edit rng, edit sequences[..21], "AGATAAGCGC")
+    planted = plant(edit rng, edit sequences[..21], "AGATAAGCGC", changed: 1, strands: :both)
     found = discover(sequences, Options { width: 10, motifs: 2, strands: :both })
     expect found[0].consensus() == "AGATAAGCGC" and found[0].verdict == :convincing
     expect found[1].consensus() != "AGATAAGCGC" and found[1].consensus() != "GCGCTTATCT"

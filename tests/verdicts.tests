@@ -1,11 +1,11 @@
 import motif { Background, Options, discover }
 import random
-import ./planted { noise, plant }
+import /support/draw { noise, plant }
 
 test "a planted motif convinces, and what's left once it's masked doesn't" {
   var rng = random.new(1)
   var sequences = noise(edit rng, 15, 50)
-  _ = plant(edit rng, edit sequences, "TGACGTCATC", 0, 50)
+  _ = plant(edit rng, edit sequences, "TGACGTCATC", redrawn: 1)
   found = discover(sequences, Options { width: 10, motifs: 2, restarts: 2, sweeps: 20 })
   expect found.map(one => one.verdict) == [:convincing, :unconvincing]
   expect found[0].p_value() == 1.0 / 20.0 and found[1].p_value() > 1.0 / 20.0
@@ -17,7 +17,7 @@ test "a planted motif convinces, and what's left once it's masked doesn't" {
 test "more trials give a smaller p-value" {
   var rng = random.new(1)
   var sequences = noise(edit rng, 15, 30)
-  _ = plant(edit rng, edit sequences, "TGACGTCATC", 0, 30)
+  _ = plant(edit rng, edit sequences, "TGACGTCATC", redrawn: 1)
   trials = each(1, 99, 999)
   found = discover(sequences, Options { width: 10, trials, restarts: 1, sweeps: 1 })[0]
   expect found.verdict == :convincing and found.p_value() == 1.0 / F64(trials + 1)
