@@ -200,7 +200,7 @@ These hold for every call of `discover` that ends without a panic.
 - Planted motifs are found, even beside long repeats, in two parts with other letters between, when few sequences have them, or when the sequences differ widely in composition. It's a random search, so it can miss a faint motif, and can take a chance resemblance for a site.
 - Unrelated words in different sequences are separate motifs, and imperfect copies of one word are one (test/planted.sh). The search tries only a few ways of dividing the sites.
 - With `:both`, a motif that's planted on either strand is found once, with its sites on the right strands. It's reported the way round whose consensus comes first, and scores the same both ways round. A pairs with T or U, and C with G.
-- With `mask_within`, a motif that's planted three times in each sequence is found once, and another planted motif comes second (test/copies.sh).
+- With `mask_within`, a motif that's planted three times in each sequence is found once, and another planted motif comes second (test/planted.sh).
 - Naming no background gives exactly the answer of naming your alphabet's default. With it, a word that short peptides all share convinces.
 - A search makes every restart and sweep that you ask for, and keeps its best result, or one family of it.
 - Scores agree with one worked out by hand and with a plain model, and `p_value()` agrees with the scores, ties included. The sampler visits each alignment as often as its score says it should.

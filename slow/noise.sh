@@ -5,5 +5,5 @@ set -eu
 
 work=$(mktemp -d)
 trap 'rm -rf "$work"' EXIT
-stet build cases/main.stet -o "$work/cases"
+stet build checks/main.stet -o "$work/cases"
 "$work/cases" masked_noise uneven_noise

@@ -4,5 +4,5 @@ set -eu
 
 work=$(mktemp -d)
 trap 'rm -rf "$work"' EXIT
-stet build cases/main.stet -o "$work/cases"
+stet build checks/main.stet -o "$work/cases"
 "$work/cases" noise_with_any_mask short_noise

@@ -4,5 +4,5 @@ set -eu
 
 work=$(mktemp -d)
 trap 'rm -rf "$work"' EXIT
-stet build cases/main.stet -o "$work/cases"
-"$work/cases" two_families imperfect_copies two_parts uneven_gc
+stet build checks/main.stet -o "$work/cases"
+"$work/cases" two_families imperfect_copies two_parts uneven_gc either_strand masked_copies

@@ -4,7 +4,7 @@ import motif {
   Alphabet, Background, BadLetter, Motif, NoPartners, Options, Site, Strand, discover, protein, rna,
 }
 import random
-import /support/draw { noise, plant }
+import /support/draw { noise }
 import /support/reading { turned }
 
 fn both(width: Int) -> Options { Options { width, strands: :both, background: :letters } }
@@ -146,18 +146,3 @@ test "an alphabet without partners fails, whatever the sequences are" {
 }
 
 expect discover(["ACGT", "AC-T"], both(4)) fails BadLetter { sequence: 1, position: 2 }
-
-test "a motif that's planted on either strand is found once, with its sites on the right strands" {
-  set_time_limit(1200s)
-  var rng = random.new(1), reported = 0
-  for _ in 0..10 {
-    var sequences = noise(edit rng, 30, 200)
-    planted = plant(edit rng, edit sequences[..21], "AGATAAGCGC", changed: 1, strands: :both)
-    found = discover(sequences, Options { width: 10, motifs: 2, strands: :both })
-    expect found[0].consensus() == "AGATAAGCGC" and found[0].verdict == :convincing
-    expect found[1].consensus() != "AGATAAGCGC" and found[1].consensus() != "GCGCTTATCT"
-    reported += planted.count(site => found[0].sites.has(site))
-  }
-
-  expect reported >= 195
-}
