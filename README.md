@@ -205,6 +205,6 @@ These hold for every call of `discover` that ends without a panic.
 - A search makes every restart and sweep that you ask for, and keeps its best result, or one family of it.
 - Scores agree with one worked out by hand and with a plain model, and `p_value()` agrees with the scores, ties included. The sampler visits each alignment as often as its score says it should.
 - Shuffles mix each stretch by itself and all the way along, keep adjacent pairs under `:pairs`, and give each allowed order equally often. With `mask_within` they make no copy of an earlier motif, and may mix a long stretch in parts to avoid one.
-- Noise ranks evenly among its shuffles, so it seldom convinces. With the default options it did in 16 of 300 runs, where 15 are expected, and on both strands in 10 of 200. With `mask_within` 2 and a width of 8, a second motif did in 2 of 100 (test/noise.sh). Nor do later motifs convince more often when much of the data is masked (test/later.sh, slow/noise.sh).
+- Noise ranks evenly among its shuffles, so it seldom convinces. With the default options it did in 16 of 300 runs, where 15 are expected, and on both strands in 10 of 200. With `mask_within` 2 and a width of 8, a second motif did in 2 of 100 (test/first_in_noise.sh, test/later_in_noise.sh). Nor do later motifs convince more often when much of the data is masked (test/masked_noise.sh, slow/large_noise.sh).
 - A seed repeats its answer, on one core or on four.
 - The search ends, and doesn't panic, with alphabets of 1 to 128 symbols. Indexes and sums that aren't proved safe are checked at run time.

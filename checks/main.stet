@@ -1,94 +1,74 @@
-// Runs the cases that its arguments name, each on many drawn sets of DNA. As ordinary tests, they'd
-// take many minutes.
+// Runs checks that each search many drawn sets of DNA. Tests aren't optimized, so as tests these
+// would take many minutes. The argument is a group or one check, as in `sh checks/run.sh planted`.
+//
+// To add a check, write a function that prints what it counted and returns whether that's good
+// enough, and give it a row below. Its group's script then runs it.
 
-import motif { Background, Motif, Options, Strands, discover }
-import random { Rng }
-import /support/draw { noise, uneven_noise }
 import ./planted
+import ./unplanted
 
-type Case =
-  | two_families
-  | imperfect_copies
-  | two_parts
-  | uneven_gc
-  | either_strand
-  | masked_copies
-  | uneven_noise
+// Each group has a script of the same name, in test/ unless it takes minutes, and then in slow/.
+type Group =
+  // Words that are planted are found.
+  | planted
+  // In noise, the first motif ranks evenly among its shuffles.
+  | first_in_noise
+  // In noise, later motifs seldom convince.
+  | later_in_noise
+  // That holds even where `mask_within` masks much of the noise.
   | masked_noise
-  | noise_with_any_mask
-  | short_noise
+  // No motif often convinces in larger sets of noise, with the default effort.
+  | large_noise
 
-const quick = Options { width: 4, motifs: 6, restarts: 2, sweeps: 5 }
+table Check             | group: Group {
+  two_families          | :planted
+  imperfect_copies      | :planted
+  two_parts             | :planted
+  uneven_gc             | :planted
+  either_strand         | :planted
+  masked_copies         | :planted
+  ranks_on_one_strand   | :first_in_noise
+  ranks_on_both_strands | :first_in_noise
+  second_motif          | :later_in_noise
+  short_motifs          | :later_in_noise
+  any_mask              | :masked_noise
+  large_masked          | :large_noise
+  large_uneven          | :large_noise
+}
 
-fn passes(case: Case) -> Bool {
-  match case {
+fn passes(check: Check) -> Bool {
+  match check {
     :two_families => planted.two_families()
     :imperfect_copies => planted.imperfect_copies()
     :two_parts => planted.two_parts()
     :uneven_gc => planted.uneven_gc()
     :either_strand => planted.either_strand()
     :masked_copies => planted.masked_copies()
-    :uneven_noise => most_convincing(
-      40,
-      Options { width: 20 },
-      (edit rng) => uneven_noise(edit rng, 500, 200),
-    ) <= 6
-    :masked_noise => [(4, 1, 5), (8, 4, 2), (6, 1, 3), (8, 2, 3)].all(((width, within, motifs)) => {
-      options = Options { width, motifs, strands: :both, mask_within: within }
-      most_convincing(40, options, (edit rng) => noise(edit rng, 100, 200)) <= 6
-    })
-    :noise_with_any_mask => is_fair_with_any_mask()
-    :short_noise => [2, 3].all(width => {
-      options = Options { ..quick, width, background: :letters }
-      most_convincing(100, options, (edit rng) => noise(edit rng, 300, 20)) <= 13
-    })
+    :ranks_on_one_strand => unplanted.ranks_on_one_strand()
+    :ranks_on_both_strands => unplanted.ranks_on_both_strands()
+    :second_motif => unplanted.second_motif()
+    :short_motifs => unplanted.short_motifs()
+    :any_mask => unplanted.any_mask()
+    :large_masked => unplanted.large_masked()
+    :large_uneven => unplanted.large_uneven()
   }
-}
-
-// Counts the sets in which each motif convinces, and returns the largest count.
-fn most_convincing(sets: Int, options: Options, draw_set: fn(edit Rng) -> List<Text>) -> Int {
-  var rng = random.new(1), counts = List.filled(options.motifs, 0)
-  for _ in 0..sets {
-    for round, found in search(draw_set(edit rng), options) {
-      counts[round] += Int(found.verdict is :convincing)
-    }
-  }
-
-  Console.print("  at width {options.width}, the motifs convinced in {counts} of {sets} sets")
-  counts.max() else panic("at least one motif is asked for")
-}
-
-fn search(sequences: [Text], options: Options) -> List<Motif> {
-  discover(sequences, options) catch e { panic("drawn DNA was refused: {e}") }
-}
-
-// With few symbols or a short width, even a small `mask_within` masks much of the data by chance.
-fn is_fair_with_any_mask() -> Bool {
-  var worst = 0
-  for (letters, width, within) in [
-    ("ACGT", 2, 0),
-    ("ACGT", 3, 1),
-    ("ACGT", 4, 1),
-    ("ACGT", 6, 3),
-    ("AT", 6, 1),
-    ("AT", 8, 2),
-  ] {
-    for (background, strands) in [(Background.letters, Strands.given), (:pairs, :both)] {
-      options = Options { ..quick, width, background, strands, mask_within: within }
-      count = most_convincing(60, options, (edit rng) => noise(edit rng, 60, 200, letters))
-      worst = max(worst, count)
-    }
-  }
-
-  worst <= 10  // A fair count is larger once in 6,000 times.
 }
 
 fn main() -> u8 {
+  [argument] = Env.args() else return usage()
+  name = argument.utf8_lossy()
+  if name == "answers" {
+    unplanted.print_answers()
+    return 0
+  }
+
+  chosen = Check.all.filter(check => check.name == name or check.group.name == name)
+  if chosen.is_empty() { return usage() }
+
   var code: u8 = 0
-  for name in Env.args() {
-    case = Case.from_name(name.utf8_lossy()) else return usage()
-    Console.print(case.name)
-    if not passes(case) {
+  for check in chosen {
+    Console.print(check.name)
+    if not passes(check) {
       Console.print("  FAILED")
       code = 1
     }
@@ -98,6 +78,6 @@ fn main() -> u8 {
 }
 
 fn usage() -> u8 {
-  Log.line("the cases are {Case.all}")
+  Log.line("give one of the groups {Group.all}, one of the checks {Check.all}, or `answers`")
   2
 }
