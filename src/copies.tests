@@ -1,11 +1,10 @@
 import ./alphabet { Partners, dna, partners_of }
 import ./dataset { encode }
+import /support/counts { counts_of }
 
 // Returns where each sequence's copies start, for a motif whose only word is `word`.
 fn starts(texts: [Text], word: Str, within: Int, partners: Partners? = none) -> List<List<Size>> {
-  counts =
-    word.bytes.map(letter => "ACGT".bytes.map(symbol => if symbol == letter { 1 } else { 0 }))
-  copies = find_copies(encode(texts, dna, partners), counts, within)
+  copies = find_copies(encode(texts, dna, partners), counts_of(word), within)
   expect copies.all(run => run.end == run.start + word.size)
   List.filled_by(texts.size, sequence => {
     copies.filter(run => run.sequence == sequence).map(run => run.start)

@@ -2,7 +2,8 @@ import ./alphabet { dna, hidden, partners_of }
 import ./copies { find_copies }
 import ./dataset { encode }
 import ./sites { mask }
-import /support/draw { Letter, texts_of }
+import /support/counts { counts_of }
+import /support/draw { Letter, noise, texts_of }
 
 fn sorted_pairs(codes: [u8]) -> List<(u8, u8)> {
   var pairs = List<(u8, u8)>()
@@ -81,10 +82,6 @@ test "every allowed order comes up about equally often" {
   expect seen.all((_, times) => 320 <= times <= 480)  // This is four standard deviations.
 }
 
-fn counts_of(word: [u8]) -> List<List<Int>> {
-  word.map(code => List.filled_by(4, symbol => Int(symbol == code)))
-}
-
 test "masking a shuffle's copies would hide nothing that isn't masked already" (seed: u32) {
   var rng = random.new(seed)
   sequences = List.filled_by(3, _ => List.filled_by(rng.below(80), _ => {
@@ -94,7 +91,7 @@ test "masking a shuffle's copies would hide nothing that isn't masked already" (
   dataset = Dataset { symbol_count: 4, sequences, partners: each(none, partners_of(dna)) }
   width = rng.between(1, 6)
   within = rng.between(0, width / 2)
-  patterns = List.filled_by(2, _ => counts_of(List.filled_by(width, _ => u8(rng.below(4)))))
+  patterns = noise(edit rng, 2, width).map(word => counts_of(word))
   var remaining = copy dataset, banned = Banned(dataset)
   for counts in patterns {
     mask(edit remaining, find_copies(dataset, counts, within))
@@ -122,7 +119,7 @@ test "masking a shuffle's copies would hide nothing that isn't masked already" (
 
 test "every order that makes no copy comes up about equally often" {
   var banned = Banned(encode(["ACAGAAC"], dna))
-  banned.add(counts_of([0, 1, 0]), 0)
+  banned.add(counts_of("ACA"), 0)
   remaining = encode(["NNNGAAC"], dna)
   var rng = random.new(1), seen = Map<Text, Int>()
   for _ in 0..400 * 8 {
@@ -144,7 +141,7 @@ test "a stretch that's too long to come out free of copies is still mixed all th
 
   dataset = Dataset { symbol_count: 4, sequences: [before] }
   var banned = Banned(dataset)
-  banned.add(counts_of([0, 1, 2]), 0)
+  banned.add(counts_of("ACG"), 0)
   after = shuffled(dataset, each(Background.all), banned, edit rng).sequences[0]
   expect not after.contains([0, 1, 2])
   for start in 0..3000 by 20 { expect after[start..start + 20] != before[start..start + 20] }

@@ -1,13 +1,10 @@
 // Pins the whole answer to some small searches, and the words of each failure.
 
 import motif { Alphabet, Motif, Options, discover, protein }
+import /support/reading { places }
 
 fn summary(found: Motif) -> Text {
   "{found.consensus()} {found.score.to_fixed(4)} {found.verdict}"
-}
-
-fn places(found: Motif) -> List<Text> {
-  found.sites.map(site => "{site.sequence}: {site.start}..{site.end} {site.strand}")
 }
 
 fn in_each(first: Int, last: Int, place: Str) -> List<Text> {

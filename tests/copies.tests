@@ -1,15 +1,12 @@
 // Checks what a caller gets by masking each motif's other copies.
 
 import motif { Motif, Options, discover }
+import /support/reading { places }
 
 const plain = Options { width: 6, motifs: 2, background: :letters }
 const within_one = Options { ..plain, mask_within: 1 }
 
 fn headline(found: Motif) -> Text { "{found.consensus()} {found.score.to_fixed(4)}" }
-
-fn places(found: Motif) -> List<Text> {
-  found.sites.map(site => "{site.sequence}: {site.start}..{site.end} {site.strand}")
-}
 
 const with_near_copies: List<Text> = [
   "GATTACNGATTAGNCCGTGG", "GATTACNGATTAGNCCGTGA", "GATTACNGATTAG", "GATTAC",

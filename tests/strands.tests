@@ -5,7 +5,7 @@ import motif {
 }
 import random
 import /support/draw { noise }
-import /support/reading { turned }
+import /support/reading { places, turned }
 
 fn both(width: Int) -> Options { Options { width, strands: :both, background: :letters } }
 
@@ -13,16 +13,14 @@ const five: List<Text> = [
   "AGATAAGCGCTT", "CGCGCTTATCTG", "TCAGATTAGCGC", "GCGCTTATCTAC", "GAGATAAGCGCA",
 ]
 
-fn places(found: Motif) -> List<Text> {
-  found.sites.map(site => "{site.start}..{site.end} {site.strand}")
-}
-
 test "the given strand alone blends a motif with its reverse complement" {
   found = discover(five, Options { ..both(10), strands: :given })
   expect found == discover(five, Options { width: 10, background: :letters })
   expect found[0].consensus() == "AGATTAGCGC" and found[0].score.to_fixed(4) == "18.0595"
-  expect places(found[0])
-    == ["0..10 forward", "2..12 forward", "2..12 forward", "1..11 forward", "1..11 forward"]
+  expect places(found[0]) == [
+    "0: 0..10 forward", "1: 2..12 forward", "2: 2..12 forward", "3: 1..11 forward",
+    "4: 1..11 forward",
+  ]
 }
 
 test "a motif on either strand is found as one" {
@@ -30,8 +28,10 @@ test "a motif on either strand is found as one" {
   expect found.verdict == :convincing and found.score.to_fixed(4) == "37.8284"
   expect found.consensus() == "AGATAAGCGC" and found.counts[4] == [4, 0, 0, 1]
   expect found.words == ["AGATAAGCGC", "AGATAAGCGC", "AGATTAGCGC", "AGATAAGCGC", "AGATAAGCGC"]
-  expect places(found)
-    == ["0..10 forward", "1..11 reverse", "2..12 forward", "0..10 reverse", "1..11 forward"]
+  expect places(found) == [
+    "0: 0..10 forward", "1: 1..11 reverse", "2: 2..12 forward", "3: 0..10 reverse",
+    "4: 1..11 forward",
+  ]
 }
 
 test "turning two sequences round only moves their sites" {
@@ -39,8 +39,10 @@ test "turning two sequences round only moves their sites" {
   before = discover(five, options)[0]
   after = discover(["AAGCGCTTATCT", five[1], five[2], "GTAGATAAGCGC", five[4]], options)[0]
   expect_alike(before, after)
-  expect places(after)
-    == ["2..12 reverse", "1..11 reverse", "2..12 forward", "2..12 forward", "1..11 forward"]
+  expect places(after) == [
+    "0: 2..12 reverse", "1: 1..11 reverse", "2: 2..12 forward", "3: 2..12 forward",
+    "4: 1..11 forward",
+  ]
 }
 
 fn expect_alike(before: Motif, after: Motif) {
@@ -102,20 +104,20 @@ test "a later site covers the same letters, though what was left reads the same 
 
 test "a site that reads the same on both strands is forward" {
   found = discover(["GAATTC", "GAATTC", "GAATTC"], both(6))[0]
-  expect places(found) == List.filled(3, "0..6 forward") and found.score.to_fixed(4) == "10.3655"
+  expect places(found) == ["0: 0..6 forward", "1: 0..6 forward", "2: 0..6 forward"]
+  expect found.score.to_fixed(4) == "10.3655"
 }
 
 test "a motif's sites block both strands" {
   found = discover(["GGTTTT", "AAAACC"], Options { ..both(6), motifs: 2 })
   expect found.size == 1 and found[0].consensus() == "AAAACC"
   expect found[0].score.to_fixed(4) == "3.7568"
-  expect places(found[0]) == ["0..6 reverse", "0..6 forward"]
+  expect places(found[0]) == ["0: 0..6 reverse", "1: 0..6 forward"]
 }
 
 test "RNA pairs A with U, and its ambiguous letters block both strands" {
   found = discover(["NNuguaaauaN", "UAUUUACA", "CCNCC"], Options { ..both(8), alphabet: rna })[0]
-  expect found.sites.map(site => site.sequence) == [0, 1]
-  expect places(found) == ["2..10 reverse", "0..8 forward"]
+  expect places(found) == ["0: 2..10 reverse", "1: 0..8 forward"]
   expect found.words == ["UAUUUACA", "UAUUUACA"] and found.score.to_fixed(4) == "2.5320"
 }
 
@@ -123,7 +125,7 @@ test "an alphabet of my own is read by its partners" {
   alphabet = Alphabet("ACGTm1", partners: "TGCA1m")
   found = discover(["TTm1GA", "TCm1AA"], Options { ..both(6), alphabet })[0]
   expect found.consensus() == "TCm1AA" and found.score.to_fixed(4) == "5.3326"
-  expect places(found) == ["0..6 reverse", "0..6 forward"]
+  expect places(found) == ["0: 0..6 reverse", "1: 0..6 forward"]
 }
 
 test "the way round follows the alphabet's order, and not ASCII's" {

@@ -1,4 +1,4 @@
-import motif { Background, Options, discover }
+import motif { Background, Options, Strands, discover }
 import random
 import /support/draw { noise, plant }
 
@@ -52,42 +52,20 @@ test "rounding never decides a verdict or a p-value" (seed: u32, background: Bac
 
 test "noise is equally likely to take each rank among its shuffles" {
   set_time_limit(120s)
-  background = each(Background.all)
+  (background, strands) = (each(Background.all), each(Strands.all))
+  options = Options { width: 5, background, strands, trials: 3, restarts: 2, sweeps: 3 }
   var rng = random.new(1), times_ranked = [0; 4]
   for seed in 0..200 {
-    options = Options { width: 5, background, seed, trials: 3, restarts: 2, sweeps: 3 }
-    one = discover(noise(edit rng, 6, 25), options)[0]
-    rank = one.shuffled_scores.count(score => one.score - score <= 1e-6)
-    expect (one.verdict is :convincing) == (rank == 0) and one.p_value() == F64(rank + 1) / 4.0
-    times_ranked[rank] += 1
-  }
-
-  expect times_ranked.all(times => 32 <= times <= 68)  // This is three standard deviations.
-}
-
-// Partners are equally common on both strands together, so many more scores tie. A verdict counts a
-// tie against the find, and this gives it any of the tied ranks.
-test "on both strands, noise is equally likely to take each rank among its shuffles" {
-  set_time_limit(120s)
-  background = each(Background.all)
-  var rng = random.new(1), times_ranked = [0; 4]
-  for seed in 0..200 {
-    options = Options {
-      width: 5,
-      background,
-      strands: :both,
-      seed,
-      trials: 3,
-      restarts: 2,
-      sweeps: 3,
-    }
-
-    one = discover(noise(edit rng, 6, 25), options)[0]
+    one = discover(noise(edit rng, 6, 25), Options { ..options, seed })[0]
     better = one.shuffled_scores.count(score => score - one.score > 1e-6)
     as_good = one.shuffled_scores.count(score => one.score - score <= 1e-6)
     expect (one.verdict is :convincing) == (as_good == 0)
-      and one.p_value() == F64(as_good + 1) / 4.0
-    times_ranked[rng.between(better, as_good)] += 1
+    expect one.p_value() == F64(as_good + 1) / 4.0
+
+    // Partners are equally common on both strands together, so there many more scores tie. A
+    // verdict counts a tie against the find, and this gives it any of the tied ranks.
+    rank = if strands is :both { rng.between(better, as_good) } else { as_good }
+    times_ranked[rank] += 1
   }
 
   expect times_ranked.all(times => 32 <= times <= 68)  // This is three standard deviations.
