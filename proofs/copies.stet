@@ -2,19 +2,6 @@
 
 part of motif
 
-proof fn open_sites_miss_copies(
-  earlier: [Motif],
-  motif: Motif,
-  remaining: Dataset,
-  dataset: Dataset,
-  options: Options,
-) {
-  require avoid_masked_copies(earlier, dataset, options),
-    is_left_by(remaining, dataset, options, earlier)
-  require every site in motif.sites { is_open_site(remaining, site) }
-  claim avoid_masked_copies(earlier + [motif], dataset, options)
-}
-
 spec fn have_same_copies(
   reported: [Motif],
   found: [Motif],

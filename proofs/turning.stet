@@ -146,11 +146,6 @@ proof fn same_standard(
   }
 }
 
-spec fn are_codes_of(codes: [u8], text: Str, letters: Alphabet) -> Bool {
-  codes.size == text.size
-    and every at, code in codes { Int(code) == (letters.index_of(text[at]) else Int(hidden)) }
-}
-
 proof fn codes_are_opposite(
   a: [u8],
   b: [u8],
