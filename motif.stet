@@ -10,14 +10,15 @@ part proofs/copies, proofs/first, proofs/reports, proofs/rounds, proofs/turning
 import random { Rng }
 import ./src/alphabet { Partners, hidden, partners_of, spell }
 import ./src/background
-import ./src/copies { Banned, find_copies, is_in_copy, starts_copy }
+import ./src/copies { is_in_copy, starts_copy }
 import ./src/dataset { Dataset, encode, is_stray, stands_for }
+import ./src/masking { Masking, are_masked, only_hides }
 import ./src/options { partners_for }
 import ./src/search { are_sites_in, is_searchable, search }
 import ./src/significance { beats, is_fair_trial, judge, shuffled_scores }
 import ./src/sites {
-  are_masked, code_in, commonest, count_column, cover, has_window, is_column_count,
-  is_first_commonest, is_open_site, mask, one_per_sequence, only_hides, word_at,
+  code_in, commonest, count_column, cover, has_window, is_column_count, is_first_commonest,
+  is_open_site, one_per_sequence, word_at,
 }
 import ./src/strands {
   as_written, is_mirror_of, is_report_of, is_standard_for, is_turned, reads_the_same, standardized,
@@ -149,68 +150,61 @@ fn find_motifs(dataset: Dataset, options: Options) -> List<Motif> {
 
   claim if result.size < options.motifs { count_open(dataset, options, result) < 2 }
   claim are_compared_fairly(result, dataset, options)
-  claim first_motif(dataset, Banned(dataset), options) returns _
-    and identical(result.first(), first_motif(dataset, Banned(dataset), options))
+  claim first_motif(Masking(dataset), options) returns _
+    and identical(result.first(), first_motif(Masking(dataset), options))
 
-  var remaining = copy dataset, banned = Banned(dataset)
-  var found = List<Motif>(), rng = random.new(options.seed)
+  var masking = Masking(dataset), found = List<Motif>(), rng = random.new(options.seed)
   for round in 0..options.motifs {
-    invariant found.size == round and never_overlap(found)
+    invariant masking.whole == dataset and found.size == round and never_overlap(found)
 
     // This is why sites never overlap: earlier ones are hidden, and a new one covers nothing
     // hidden.
-    invariant every earlier in found { are_masked(remaining, earlier.sites) }
-    invariant is_left_by(remaining, dataset, options, found)
+    invariant every earlier in found { are_masked(masking.remaining, earlier.sites) }
+    invariant is_left_by(masking.remaining, dataset, options, found)
     invariant avoid_masked_copies(found, dataset, options)
     invariant are_compared_fairly(found, dataset, options)
     invariant if round == 0 {
-      remaining == dataset
-        and banned == Banned(dataset)
-        and identical(rng, random.new(options.seed))
+      identical(masking, Masking(dataset)) and identical(rng, random.new(options.seed))
     } else {
-      first_motif(dataset, Banned(dataset), options) returns _
-        and identical(found.first(), first_motif(dataset, Banned(dataset), options))
+      first_motif(Masking(dataset), options) returns _
+        and identical(found.first(), first_motif(Masking(dataset), options))
     }
 
     invariant every earlier in found {
       is_found_in(earlier, dataset, options) and earlier.sites.size >= 2
     }
 
-    proof windows_carry_over(remaining, dataset, options, found)
-    motif = next_motif(remaining, banned, options, edit rng) else break
-    proof masks_change_no_site(motif, remaining, dataset, options)
+    proof windows_carry_over(masking.remaining, dataset, options, found)
+    motif = next_motif(masking, options, edit rng) else break
+    proof masks_change_no_site(motif, masking.remaining, dataset, options)
     prove every earlier in found { are_apart(earlier.sites, motif.sites) } by {
-      open_sites_miss_masked(remaining, earlier.sites, motif.sites)
+      open_sites_miss_masked(masking.remaining, earlier.sites, motif.sites)
     }
 
-    proof one_more_fair_comparison(found, motif, remaining, dataset, options)
-    proof open_sites_miss_copies(found, motif, remaining, dataset, options)
-    mask(edit remaining, motif.sites)
-    if options.mask_within is some(within) {
-      // A copy may overlap what's masked already, so this reads the whole dataset.
-      mask(edit remaining, find_copies(dataset, motif.counts, within))
-      banned.add(motif.counts, within)
-    }
-
+    proof one_more_fair_comparison(found, motif, masking.remaining, dataset, options)
+    proof open_sites_miss_copies(found, motif, masking.remaining, dataset, options)
+    masking.add_sites(motif.sites)
+    if options.mask_within is some(within) { masking.add_copies(motif.counts, within) }
     found.push(motif)
   }
 
   found
 }
 
-fn next_motif(remaining: Dataset, banned: Banned, options: Options, edit rng: Rng) -> Motif? {
-  claim (result is not none) == is_searchable(remaining, options.width)
+fn next_motif(masking: Masking, options: Options, edit rng: Rng) -> Motif? {
+  claim (result is not none) == is_searchable(masking.remaining, options.width)
   claim if result is some(motif) {
-    is_found_in(motif, remaining, options) and motif.sites.size >= 2
+    is_found_in(motif, masking.remaining, options) and motif.sites.size >= 2
   }
 
   claim if result is some(motif) {
-    is_find_of_search(motif, remaining, options)
-      and every score in motif.shuffled_scores { is_fair_trial(score, remaining, options) }
+    is_find_of_search(motif, masking.remaining, options)
+      and every score in motif.shuffled_scores { is_fair_trial(score, masking.remaining, options) }
   }
 
+  remaining = masking.remaining
   find = try search(remaining, options, rng.next())
-  trials = shuffled_scores(remaining, banned, options, rng.next())
+  trials = shuffled_scores(masking, options, rng.next())
   Motif {
     symbols: options.alphabet.symbols,
     counts: List.filled_by(options.width, column => count_column(remaining, find.sites, column)),

@@ -1,3 +1,4 @@
+import ./src/masking { mask }
 import ./src/shuffle { shuffled }
 import /support/draw { noise }
 import /support/plain_copies { plain_copies }
@@ -22,8 +23,8 @@ test "the real data and each of its shuffles get the very search that the caller
   found = discover(sequences, asked)
   expect found.size == asked.motifs
 
-  var remaining = standardized(encode(sequences, asked.alphabet, partners_for(asked)))
-  var banned = Banned(remaining), seeds = random.new(asked.seed)
+  standard = standardized(encode(sequences, asked.alphabet, partners_for(asked)))
+  var remaining = copy standard, masking = Masking(standard), seeds = random.new(asked.seed)
   for motif in found {
     find = search(remaining, asked, seeds.next()) else panic("every sequence has room")
     expect find.score == motif.score
@@ -31,12 +32,14 @@ test "the real data and each of its shuffles get the very search that the caller
     trials_seed = seeds.next()
     for trial in 0..asked.trials {
       var rng = random.stream(trials_seed, trial)
-      control = shuffled(remaining, options.background_for(asked), banned, edit rng)
+      control = shuffled(masking, options.background_for(asked), edit rng)
       expect (control.partners is not none) == (asked.strands is :both)
       expect search(control, asked, rng.next())?.score == motif.shuffled_scores[trial]
     }
 
     mask(edit remaining, find.sites + plain_copies(motif, sequences, asked))
-    if asked.mask_within is some(within) { banned.add(motif.counts, within) }
+    masking.add_sites(find.sites)
+    if asked.mask_within is some(within) { masking.add_copies(motif.counts, within) }
+    expect masking.remaining == remaining
   }
 }

@@ -12,7 +12,7 @@ pub proof fn masking_keeps_first_motif(sequences: [Text], plain: Options, maskin
   if discover(sequences, plain) returns _ and discover(sequences, masking) returns _ {
     written = encode(sequences, plain.alphabet, partners_for(plain))
     standard = standardized(written)
-    first_motif_ignores_masking(standard, Banned(standard), plain, masking)
+    first_motif_ignores_masking(Masking(standard), plain, masking)
     prove identical(find_motifs(standard, plain).first(), find_motifs(standard, masking).first())
   }
 }
@@ -21,44 +21,39 @@ spec fn differ_only_in_masking(a: Options, b: Options) -> Bool {
   b == Options { ..a, mask_within: b.mask_within }
 }
 
-proof fn first_motif_ignores_masking(
-  dataset: Dataset,
-  banned: Banned,
-  plain: Options,
-  masking: Options,
-) {
+proof fn first_motif_ignores_masking(unmasked: Masking, plain: Options, masking: Options) {
   require differ_only_in_masking(plain, masking)
-  claim if first_motif(dataset, banned, plain) returns a
-      and first_motif(dataset, banned, masking) returns b {
+  claim if first_motif(unmasked, plain) returns a and first_motif(unmasked, masking) returns b {
     identical(a, b)
   }
 
   prove every seed: u64 {
-    if shuffled_scores(dataset, banned, plain, seed) returns a
-        and shuffled_scores(dataset, banned, masking, seed) returns b {
+    if search(unmasked.remaining, plain, seed) returns a
+        and search(unmasked.remaining, masking, seed) returns b {
+      identical(a, b)
+    }
+  }
+
+  prove every seed: u64 {
+    if shuffled_scores(unmasked, plain, seed) returns a
+        and shuffled_scores(unmasked, masking, seed) returns b {
       identical(a, b)
     }
   } by {
-    trials_ignore_masking(dataset, banned, plain, masking, seed)
+    trials_ignore_masking(unmasked, plain, masking, seed)
   }
 }
 
-proof fn trials_ignore_masking(
-  dataset: Dataset,
-  banned: Banned,
-  plain: Options,
-  masking: Options,
-  seed: u64,
-) {
+proof fn trials_ignore_masking(unmasked: Masking, plain: Options, masking: Options, seed: u64) {
   require differ_only_in_masking(plain, masking)
-  claim if shuffled_scores(dataset, banned, plain, seed) returns a
-      and shuffled_scores(dataset, banned, masking, seed) returns b {
+  claim if shuffled_scores(unmasked, plain, seed) returns a
+      and shuffled_scores(unmasked, masking, seed) returns b {
     identical(a, b)
   }
 }
 
 // A claim can't call `next_motif`, which edits its generator.
-fn first_motif(dataset: Dataset, banned: Banned, options: Options) -> Motif? {
+fn first_motif(unmasked: Masking, options: Options) -> Motif? {
   var rng = random.new(options.seed)
-  next_motif(dataset, banned, options, edit rng)
+  next_motif(unmasked, options, edit rng)
 }

@@ -1,11 +1,9 @@
 // Finds every run of symbols that's close to a motif's consensus, so that it can be masked, and
 // kept out of later motifs' shuffles.
 
-import ./alphabet { Partners, hidden }
-import ./dataset { Dataset, Stretch }
-import ./sites {
-  Site, code_at, code_in, commonest, cover, is_first_commonest, is_open, open_starts,
-}
+import ./alphabet { Partners }
+import ./dataset { Dataset }
+import ./sites { Site, commonest, cover, is_first_commonest, is_open, open_starts }
 
 pub type Mismatches = Int where it >= 0
 
@@ -19,7 +17,7 @@ pub fn find_copies(dataset: Dataset, counts: [List<Int>], within: Mismatches) ->
     }
   }
 
-  consensus = counts.map(column => commonest(column))
+  consensus = consensus_of(counts)
   var copies = List<Site>()
   for sequence, codes in dataset.sequences {
     invariant every run in copies { is_copy(run, dataset, counts, within) }
@@ -39,64 +37,46 @@ pub fn find_copies(dataset: Dataset, counts: [List<Int>], within: Mismatches) ->
         }
       }
 
-      run = Site { sequence, start, end: start + consensus.size }
-      proof distance_decides(dataset, run, consensus, counts, within)
-      if fewest_mismatches(dataset, run, consensus) <= within { copies.push(run) }
+      end = start + consensus.size
+      proof distance_decides(codes, dataset.partners, start, consensus, counts, within)
+      if fewest_mismatches(codes[start..end], dataset.partners, consensus) <= within {
+        copies.push(Site { sequence, start, end })
+      }
     }
   }
 
   copies
 }
 
-fn fewest_mismatches(dataset: Dataset, run: Site, consensus: [Size]) -> Int {
-  claim result == least_distance(dataset, run, consensus)
+// Whether a copy lies anywhere in these codes.
+pub fn has_copy(codes: [u8], partners: Partners?, counts: [List<Int>], within: Mismatches) -> Bool {
+  require counts.size >= 1
+  claim result == any start in 0..codes.size { starts_copy(codes, partners, counts, within, start) }
 
-  forward = mismatches(dataset, run, consensus)
-  if dataset.partners is none { return forward }
-  min(forward, mismatches(dataset, Site { ..run, strand: :reverse }, consensus))
+  consensus = consensus_of(counts)
+  open_starts(codes, consensus.size).any(start => {
+    proof distance_decides(codes, partners, start, consensus, counts, within)
+    fewest_mismatches(codes[start..start + consensus.size], partners, consensus) <= within
+  })
 }
 
-fn mismatches(dataset: Dataset, run: Site, consensus: [Size]) -> Int {
-  claim result == distance(dataset, run, consensus)
+fn consensus_of(counts: [List<Int>]) -> List<Size> { counts.map(column => commonest(column)) }
 
-  var count = 0
+// In how many columns a run differs from the consensus, on the strand where that's fewest.
+fn fewest_mismatches(run: [u8], partners: Partners?, consensus: [Size]) -> Int {
+  claim result == least_distance(run, partners, consensus)
+
+  var forward = 0, backward = 0
   for column, symbol in consensus {
-    if code_at(dataset, run, column) != symbol { count += 1 }
+    if run[column] != symbol { forward += 1 }
   }
 
-  count
-}
+  paired = partners else return forward
+  for column, symbol in consensus {
+    if paired.of(run[run.size - 1 - column]) != symbol { backward += 1 }
+  }
 
-// The motifs whose copies have all been masked, so that what's left of the real data has none.
-pub type Banned { before_masking: Dataset, patterns: List<Pattern> }
-
-data Pattern { counts: List<List<Int>>, within: Mismatches }
-
-pub fn Banned.new(before_masking: Dataset) -> Banned { Banned { before_masking, patterns: [] } }
-
-pub fn Banned.add(edit self, counts: [List<Int>], within: Mismatches) {
-  @patterns.push(Pattern { counts, within })
-}
-
-// Whether a copy would reach into `part`, if this sequence's unmasked positions held these codes.
-// The rest of a copy may lie under a mask, as it may in the real data.
-pub fn Banned.has_copy_in(self, sequence: Size, codes: [u8], part: Stretch) -> Bool {
-  @patterns.any(pattern => {
-    reach = pattern.counts.size - 1
-    first = max(part.start - reach, 0)
-    var nearby = copy codes[first..min(part.end + reach, codes.size)]
-    for at, edit code in nearby {
-      if code == hidden { code = @before_masking.sequences[sequence][first + at] }
-    }
-
-    piece = Dataset {
-      symbol_count: @before_masking.symbol_count,
-      sequences: [nearby],
-      partners: copy @before_masking.partners,
-    }
-
-    not find_copies(piece, pattern.counts, pattern.within).is_empty()
-  })
+  min(forward, backward)
 }
 
 // The claims above are written in terms of these definitions.
@@ -168,34 +148,28 @@ spec fn is_consensus(consensus: [Size], counts: [List<Int>]) -> Bool {
     and every column, symbol in consensus { is_first_commonest(counts[column], symbol) }
 }
 
-spec fn least_distance(dataset: Dataset, run: Site, consensus: [Size]) -> Int {
-  forward = distance(dataset, run, consensus)
-  if dataset.partners is none { return forward }
-  min(forward, distance(dataset, Site { ..run, strand: :reverse }, consensus))
+spec fn least_distance(run: [u8], partners: Partners?, consensus: [Size]) -> Int {
+  columns = range_list(0, consensus.size)
+  forward = columns.count(column => differs(consensus, column, run.get(column)))
+  paired = partners else return forward
+  min(forward, columns.count(column => {
+    differs(consensus, column, run.get(run.size - 1 - column).map(code => paired.facing(code)))
+  }))
 }
 
-spec fn distance(dataset: Dataset, run: Site, consensus: [Size]) -> Int {
-  range_list(0, consensus.size).count(column => differs(dataset, run, consensus, column))
-}
-
-spec fn differs(dataset: Dataset, run: Site, consensus: [Size], column: Int) -> Bool {
-  not (code_in(dataset, run, column) is some(code)
-    and consensus.get(column) is some(symbol)
-    and code == symbol)
+spec fn differs(consensus: [Size], column: Int, code: u8?) -> Bool {
+  not (code is some(found) and consensus.get(column) is some(symbol) and found == symbol)
 }
 
 proof fn distance_decides(
-  dataset: Dataset,
-  run: Site,
+  codes: [u8],
+  partners: Partners?,
+  start: Int,
   consensus: [Size],
   counts: [List<Int>],
   within: Int,
 ) {
-  require is_consensus(consensus, counts),
-    run.strand is :forward,
-    run.end == run.start + counts.size
-  require run.sequence < dataset.sequences.size,
-    is_open(dataset.sequences[run.sequence], run.start, run.end)
-  claim (least_distance(dataset, run, consensus) <= within)
-    == starts_copy(dataset.sequences[run.sequence], dataset.partners, counts, within, run.start)
+  require is_consensus(consensus, counts), is_open(codes, start, start + counts.size)
+  claim (least_distance(codes[start..start + counts.size], partners, consensus) <= within)
+    == starts_copy(codes, partners, counts, within, start)
 }

@@ -3,25 +3,23 @@
 import random { Rng }
 import ./alphabet { hidden }
 import ./background { Background }
-import ./copies { Banned }
 import ./dataset { Dataset, Stretch, stretches }
+import ./masking { Masking }
 import ./sites { is_open }
 
-// Shuffles each stretch by itself, so hidden positions stay where they are, and the shuffled data
-// offers a site exactly the places that the real data does. Like that, it has no banned copy. Data
-// that lacks some words has more of the others, and would beat shuffles that were free to have all.
-pub fn shuffled(
-  dataset: Dataset,
-  background: Background,
-  banned: Banned,
-  edit rng: Rng,
-) -> Dataset {
-  claim is_shuffle_of(result, dataset)
+// Shuffles what remains. Each stretch is shuffled by itself, so hidden positions stay where they
+// are, and the shuffled data offers a site exactly the places that the real data does.
+//
+// If a motif's copies were masked, the real data has none left, so the shuffle mustn't make any.
+// Data that lacks some words has more of the others, and would beat shuffles that had them all.
+pub fn shuffled(masking: Masking, background: Background, edit rng: Rng) -> Dataset {
+  claim is_shuffle_of(result, masking.remaining)
 
-  var control = copy dataset
+  symbol_count = masking.remaining.symbol_count
+  var control = copy masking.remaining
   for sequence, edit codes in control.sequences {
-    shuffle_stretches(edit codes, dataset.symbol_count, background, edit rng, (mixed, part) => {
-      not banned.has_copy_in(sequence, mixed, part)
+    shuffle_stretches(edit codes, symbol_count, background, edit rng, (mixed, part) => {
+      not masking.has_copy_in(sequence, mixed, part)
     })
   }
 

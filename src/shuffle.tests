@@ -1,7 +1,7 @@
 import ./alphabet { dna, hidden, partners_of }
 import ./copies { find_copies }
 import ./dataset { encode }
-import ./sites { mask }
+import ./masking { mask }
 import /support/counts { counts_of }
 import /support/draw { Letter, noise, texts_of }
 
@@ -18,7 +18,7 @@ test "a shuffle keeps each sequence's gaps and composition" (
   background = each(Background.all)
   dataset = encode(texts_of(sequences), dna)
   var rng = random.new(seed)
-  control = shuffled(dataset, background, Banned(dataset), edit rng)
+  control = shuffled(Masking(dataset), background, edit rng)
   expect control.sequences.size == sequences.size
   for sequence, before in dataset.sequences {
     after = control.sequences[sequence]
@@ -37,7 +37,7 @@ test "each stretch is shuffled by itself, and all the way along" {
   before[1000] = hidden
 
   dataset = Dataset { symbol_count, sequences: [before, before] }
-  control = shuffled(dataset, background, Banned(dataset), edit rng)
+  control = shuffled(Masking(dataset), background, edit rng)
   expect control.sequences[0] != control.sequences[1]
   for after in control.sequences {
     for (start, end) in [(0, 1000), (1001, 3000)] {
@@ -75,7 +75,7 @@ test "every allowed order comes up about equally often" {
   orders = count_orders(dataset.sequences[0], background)
   var rng = random.new(1), seen = Map<List<u8>, Int>()
   for _ in 0..400 * orders {
-    seen.increment(shuffled(dataset, background, Banned(dataset), edit rng).sequences[0])
+    seen.increment(shuffled(Masking(dataset), background, edit rng).sequences[0])
   }
 
   expect orders > 1 and seen.size == orders
@@ -92,18 +92,15 @@ test "masking a shuffle's copies would hide nothing that isn't masked already" (
   width = rng.between(1, 6)
   within = rng.between(0, width / 2)
   patterns = noise(edit rng, 2, width).map(word => counts_of(word))
-  var remaining = copy dataset, banned = Banned(dataset)
-  for counts in patterns {
-    mask(edit remaining, find_copies(dataset, counts, within))
-    banned.add(counts, within)
-  }
+  var masking = Masking(dataset)
+  for counts in patterns { masking.add_copies(counts, within) }
 
   background = each(Background.all)
-  control = shuffled(remaining, background, banned, edit rng)
+  control = shuffled(masking, background, edit rng)
   var uncovered = copy dataset
   for sequence, codes in control.sequences {
     expect background is :letters
-      or sorted_pairs(codes) == sorted_pairs(remaining.sequences[sequence])
+      or sorted_pairs(codes) == sorted_pairs(masking.remaining.sequences[sequence])
     for at, code in codes {
       if code != hidden { uncovered.sequences[sequence][at] = code }
     }
@@ -118,12 +115,13 @@ test "masking a shuffle's copies would hide nothing that isn't masked already" (
 }
 
 test "every order that makes no copy comes up about equally often" {
-  var banned = Banned(encode(["ACAGAAC"], dna))
-  banned.add(counts_of("ACA"), 0)
-  remaining = encode(["NNNGAAC"], dna)
+  dataset = encode(["ACAGAAC"], dna)
+  var masking = Masking(dataset)
+  masking.add_copies(counts_of("ACA"), 0)
+  expect masking.remaining == encode(["NNNGAAC"], dna)
   var rng = random.new(1), seen = Map<Text, Int>()
   for _ in 0..400 * 8 {
-    codes = shuffled(remaining, :letters, banned, edit rng).sequences[0]
+    codes = shuffled(masking, :letters, edit rng).sequences[0]
     seen.increment(codes[3..].map(code => "ACGT"[code]).utf8_lossy())
   }
 
@@ -140,9 +138,9 @@ test "a stretch that's too long to come out free of copies is still mixed all th
   }
 
   dataset = Dataset { symbol_count: 4, sequences: [before] }
-  var banned = Banned(dataset)
-  banned.add(counts_of("ACG"), 0)
-  after = shuffled(dataset, each(Background.all), banned, edit rng).sequences[0]
+  var masking = Masking(dataset)
+  masking.add_copies(counts_of("ACG"), 0)
+  after = shuffled(masking, each(Background.all), edit rng).sequences[0]
   expect not after.contains([0, 1, 2])
   for start in 0..3000 by 20 { expect after[start..start + 20] != before[start..start + 20] }
 }

@@ -2,8 +2,8 @@
 
 import parallel
 import random
-import ./copies { Banned }
 import ./dataset { Dataset }
+import ./masking { Masking }
 import ./options { Options, background_for }
 import ./search { search }
 import ./shuffle { is_shuffle_of, shuffled }
@@ -12,19 +12,19 @@ pub type Verdict = convincing | unconvincing
 
 // Returns the best score in each shuffled trial. A trial has to get the very search that the real
 // data does, since a cheaper one would make noise look convincing.
-pub fn shuffled_scores(dataset: Dataset, banned: Banned, options: Options, seed: u64) -> List<F64> {
+pub fn shuffled_scores(masking: Masking, options: Options, seed: u64) -> List<F64> {
   claim result.size == options.trials
-  claim every score in result { is_fair_trial(score, dataset, options) }
+  claim every score in result { is_fair_trial(score, masking.remaining, options) }
 
-  parallel.filled_by(options.trials, trial => trial_score(dataset, banned, options, seed, trial))
+  parallel.filled_by(options.trials, trial => trial_score(masking, options, seed, trial))
 }
 
-fn trial_score(dataset: Dataset, banned: Banned, options: Options, seed: u64, trial: Int) -> F64 {
-  claim is_fair_trial(result, dataset, options)
-  claim before shuffled(_, background, _, _) { background == background_for(options) }
+fn trial_score(masking: Masking, options: Options, seed: u64, trial: Int) -> F64 {
+  claim is_fair_trial(result, masking.remaining, options)
+  claim before shuffled(_, background, _) { background == background_for(options) }
 
   var rng = random.stream(seed, trial)
-  control = shuffled(dataset, background_for(options), banned, edit rng)
+  control = shuffled(masking, background_for(options), edit rng)
   find = search(control, options, rng.next()) else panic("a shuffle keeps every window")
   find.score
 }

@@ -1,4 +1,4 @@
-// Where a site may lie, what a motif's sites hold, and how they're masked from the next search.
+// Where a site may lie, and what a motif's sites hold.
 
 import ./alphabet { hidden }
 import ./dataset { Dataset }
@@ -111,41 +111,7 @@ pub spec fn code_in(dataset: Dataset, site: Site, column: Int) -> u8? {
   }
 }
 
-// Hides the sites' positions, and no others.
-pub fn mask(edit dataset: Dataset, sites: [Site]) {
-  claim only_hides(old dataset, dataset)
-  claim are_masked(dataset, sites)
-  claim every sequence, codes in dataset.sequences {
-    every at, code in codes {
-      cover(sites, sequence, at) or code == (old dataset).sequences[sequence][at]
-    }
-  }
-
-  for site in sites {
-    dataset.sequences[site.sequence][site.start..site.end].fill(hidden)
-  }
-}
-
 // Whether one of the sites includes this position.
 pub spec fn cover(sites: [Site], sequence: Int, at: Int) -> Bool {
   any site in sites { site.sequence == sequence and site.start <= at < site.end }
-}
-
-pub spec fn are_masked(dataset: Dataset, sites: [Site]) -> Bool {
-  every site in sites {
-    dataset.sequences.get(site.sequence) is some(codes)
-      and site.end <= codes.size
-      and every at in site.start..site.end { codes[at] == hidden }
-  }
-}
-
-// Whether the only change is that some more positions are hidden.
-pub spec fn only_hides(before: Dataset, after: Dataset) -> Bool {
-  after.symbol_count == before.symbol_count
-    and after.partners == before.partners
-    and after.sequences.size == before.sequences.size
-    and every sequence, codes in after.sequences {
-      codes.size == before.sequences[sequence].size
-        and every at, code in codes { code == hidden or code == before.sequences[sequence][at] }
-    }
 }

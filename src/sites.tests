@@ -32,9 +32,3 @@ test "a reverse site is read backwards, with each symbol's partner" {
   expect count_column(dataset, sites, 0) == [0, 1, 0, 1]
   expect count_column(dataset, sites, 1) == [0, 0, 2, 0]
 }
-
-test "masking hides the sites and nothing else" {
-  var dataset = encode(["ACGT", "AAAA", "TTCA"], dna)
-  mask(edit dataset, two_sites)
-  expect dataset == encode(["ANNT", "AAAA", "TTNN"], dna)
-}
