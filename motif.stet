@@ -78,9 +78,6 @@ pub type Motif {
   pub readonly verdict: Verdict,
 }
   claim every column in @counts { column.sum() == @sites.size }
-  claim if @verdict is :convincing {
-    every trial in @shuffled_scores { @score > trial }
-  }
   // A lead that rounding could have made isn't a win, and any larger one is.
   claim (@verdict is :convincing) == every trial in @shuffled_scores { @score - trial > 1e-6 }
 
@@ -142,47 +139,18 @@ fn report(found: Motif, written: Dataset) -> Motif {
 }
 
 fn find_motifs(dataset: Dataset, options: Options) -> List<Motif> {
-  claim result.size <= options.motifs and never_overlap(result)
-  claim avoid_masked_copies(result, dataset, options)
-  claim every motif in result {
-    is_found_in(motif, dataset, options) and motif.sites.size >= 2
-  }
-
+  claim result.size <= options.motifs and keep_the_rules(result, dataset, options)
   claim if result.size < options.motifs { count_open(dataset, options, result) < 2 }
-  claim are_compared_fairly(result, dataset, options)
-  claim first_motif(Masking(dataset), options) returns _
-    and identical(result.first(), first_motif(Masking(dataset), options))
+  claim begin_with_first_motif(result, dataset, options)
 
   var masking = Masking(dataset), found = List<Motif>(), rng = random.new(options.seed)
   for round in 0..options.motifs {
-    invariant masking.whole == dataset and found.size == round and never_overlap(found)
-
-    // This is why sites never overlap: earlier ones are hidden, and a new one covers nothing
-    // hidden.
-    invariant every earlier in found { are_masked(masking.remaining, earlier.sites) }
-    invariant is_left_by(masking.remaining, dataset, options, found)
-    invariant avoid_masked_copies(found, dataset, options)
-    invariant are_compared_fairly(found, dataset, options)
-    invariant if round == 0 {
-      identical(masking, Masking(dataset)) and identical(rng, random.new(options.seed))
-    } else {
-      first_motif(Masking(dataset), options) returns _
-        and identical(found.first(), first_motif(Masking(dataset), options))
-    }
-
-    invariant every earlier in found {
-      is_found_in(earlier, dataset, options) and earlier.sites.size >= 2
-    }
+    invariant found.size == round and keep_the_rules(found, dataset, options)
+    invariant is_ready_for_next(masking, rng, found, dataset, options)
 
     proof windows_carry_over(masking.remaining, dataset, options, found)
     motif = next_motif(masking, options, edit rng) else break
-    proof masks_change_no_site(motif, masking.remaining, dataset, options)
-    prove every earlier in found { are_apart(earlier.sites, motif.sites) } by {
-      open_sites_miss_masked(masking.remaining, earlier.sites, motif.sites)
-    }
-
-    proof one_more_fair_comparison(found, motif, masking.remaining, dataset, options)
-    proof open_sites_miss_copies(found, motif, masking.remaining, dataset, options)
+    proof one_more_keeps_the_rules(found, motif, masking.remaining, dataset, options)
     masking.add_sites(motif.sites)
     if options.mask_within is some(within) { masking.add_copies(motif.counts, within) }
     found.push(motif)

@@ -2,6 +2,15 @@
 
 part of motif
 
+spec fn keep_the_rules(motifs: [Motif], dataset: Dataset, options: Options) -> Bool {
+  never_overlap(motifs)
+    and avoid_masked_copies(motifs, dataset, options)
+    and are_compared_fairly(motifs, dataset, options)
+    and every motif in motifs {
+      is_found_in(motif, dataset, options) and motif.sites.size >= 2
+    }
+}
+
 // This is like `count_with_room`, but about codes and not the caller's letters.
 spec fn count_open(dataset: Dataset, options: Options, motifs: [Motif]) -> Int {
   range_list(0, dataset.sequences.size)
@@ -115,4 +124,17 @@ spec fn is_word_of(word: Str, site: Site, dataset: Dataset, options: Options) ->
     code_in(dataset, site, column) is some(code)
       and options.alphabet.symbols.get(code) == word[column]
   }
+}
+
+// Whether the first of the motifs, or the lack of one, comes from a search with nothing masked.
+spec fn begin_with_first_motif(motifs: [Motif], dataset: Dataset, options: Options) -> Bool {
+  unmasked = Masking(dataset)
+  first_motif(unmasked, options) returns _
+    and identical(motifs.first(), first_motif(unmasked, options))
+}
+
+// A claim can't call `next_motif`, which edits its generator.
+fn first_motif(unmasked: Masking, options: Options) -> Motif? {
+  var rng = random.new(options.seed)
+  next_motif(unmasked, options, edit rng)
 }

@@ -51,9 +51,3 @@ proof fn trials_ignore_masking(unmasked: Masking, plain: Options, masking: Optio
     identical(a, b)
   }
 }
-
-// A claim can't call `next_motif`, which edits its generator.
-fn first_motif(unmasked: Masking, options: Options) -> Motif? {
-  var rng = random.new(options.seed)
-  next_motif(unmasked, options, edit rng)
-}

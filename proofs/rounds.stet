@@ -2,6 +2,47 @@
 
 part of motif
 
+// Whether just what these motifs mask is masked, and the search has gone as it does from the start.
+spec fn is_ready_for_next(
+  masking: Masking,
+  rng: Rng,
+  found: [Motif],
+  dataset: Dataset,
+  options: Options,
+) -> Bool {
+  masking.whole == dataset
+    and is_left_by(masking.remaining, dataset, options, found)
+    and if found.is_empty() {
+      identical(masking, Masking(dataset)) and identical(rng, random.new(options.seed))
+    } else {
+      begin_with_first_motif(found, dataset, options)
+    }
+}
+
+proof fn one_more_keeps_the_rules(
+  earlier: [Motif],
+  motif: Motif,
+  remaining: Dataset,
+  dataset: Dataset,
+  options: Options,
+) {
+  require keep_the_rules(earlier, dataset, options),
+    is_left_by(remaining, dataset, options, earlier)
+  require is_found_in(motif, remaining, options), motif.sites.size >= 2
+  require is_find_of_search(motif, remaining, options)
+  require every score in motif.shuffled_scores { is_fair_trial(score, remaining, options) }
+  claim keep_the_rules(earlier + [motif], dataset, options)
+
+  masks_change_no_site(motif, remaining, dataset, options)
+  one_more_fair_comparison(earlier, motif, remaining, dataset, options)
+  open_sites_miss_copies(earlier, motif, remaining, dataset, options)
+
+  // This is why sites never overlap: earlier ones are hidden, and a new one covers nothing hidden.
+  prove every other in earlier { are_apart(other.sites, motif.sites) } by {
+    open_sites_miss_masked(remaining, other.sites, motif.sites)
+  }
+}
+
 // A site covers nothing hidden, so its codes are the same before any masking.
 proof fn masks_change_no_site(
   motif: Motif,
