@@ -8,6 +8,9 @@ import ./scan { add_window_scores, stride_for }
 import ./sites { commonest }
 import ./space { Space, base_odds }
 
+// One site isn't a shared pattern.
+pub const min_sites = 2
+
 pub type Alignment {
   // The window that holds each track's site, if it has one.
   pub readonly windows: List<Size?>,
@@ -98,6 +101,23 @@ pub fn Alignment.score_windows(self, space: Space, track: Size, edit gains: List
   }
 }
 
+// Sets a track aside, and has `pick` choose among its windows by their gains. Having no site is one
+// more choice, unless that would leave too few. `gains` is scratch space.
+pub fn Alignment.choose_site(
+  edit self,
+  space: Space,
+  track: Size,
+  edit gains: List<F32>,
+  pick: fn(edit [F32]) -> Size,
+) {
+  @set(space, track, none)
+  @score_windows(space, track, edit gains)
+  window_count = gains.size
+  if @site_count >= min_sites { gains.push(0.0) }
+  choice = pick(edit gains)
+  if choice < window_count { @set(space, track, choice) }
+}
+
 // How strongly these sites draw one more, which has this word. The difference between two
 // alignments' pulls is the log odds that it belongs with the first.
 pub fn Alignment.pull(self, space: Space, word: [u8]) -> F64 {
@@ -131,3 +151,13 @@ pub fn Alignment.matches_with(self, other: Alignment) -> F64 {
 fn log_rising(x: F64, count: Int) -> F64 { (x + F64(count)).ln_gamma() - x.ln_gamma() }
 
 fn log_choose(n: Int, k: Int) -> F64 { log_rising(F64(n - k + 1), k) - log_rising(1.0, k) }
+
+// Whether an alignment is of this space's tracks, and has enough sites. Every move keeps this true.
+pub spec fn is_shared(space: Space, alignment: Alignment) -> Bool {
+  alignment.windows.size == space.tracks.size and alignment.site_count >= min_sites
+}
+
+// Whether an alignment is of this space's tracks, and there are enough of them to share a motif.
+pub spec fn can_be_shared(space: Space, alignment: Alignment) -> Bool {
+  alignment.windows.size == space.tracks.size and space.tracks.size >= min_sites
+}

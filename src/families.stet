@@ -1,9 +1,9 @@
 // Tells a blend of two families of sites from imperfect copies of one word. The score can't, since
 // it takes each column by itself, and a blend has more sites than either family.
 
-import ./alignment { Alignment }
+import ./alignment { Alignment, is_shared, min_sites }
+import ./climb { climb_to_peak }
 import ./guess { count_matches }
-import ./sampler { climb_to_peak, is_shared, min_sites }
 import ./space { Space }
 
 // Two odd sites can agree by chance.

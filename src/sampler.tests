@@ -1,13 +1,9 @@
 import ./alphabet { dna }
+import ./climb { improve, least_gain }
 import ./dataset { encode }
+import ./examples { aligned, gattacag_space }
 import ./guess { at_random }
 import /support/draw { noise }
-
-fn aligned(space: Space, windows: [Size?]) -> Alignment {
-  var alignment = Alignment(space)
-  for track, window in windows { alignment.set(space, track, window) }
-  alignment
-}
 
 test "redraws visit each alignment as often as its score says they should" {
   space = Space(encode(["ACG", "CGT", "ACC"], dna), 2, :letters)
@@ -32,28 +28,6 @@ test "redraws visit each alignment as often as its score says they should" {
   }
 }
 
-// GATTACAG starts at 2, 3, 4 and 2, and the last sequence doesn't have it.
-fn gattacag_space() -> Space {
-  texts: List<Text> = [
-    "CCGATTACAGTT", "TCGGATTACAGCC", "CTGTGATTACAGGA", "TAGATTACAGAG", "CCCGGCCTCGCC",
-  ]
-  Space(encode(texts, dna), 8, :letters)
-}
-
-test "a climb slides sites that are all off by the same amount, and drops one that doesn't fit" {
-  space = gattacag_space()
-  off = each(-2..=2)
-  var gains = List<F32>()
-  peak = climb(space, aligned(space, [2 + off, 3 + off, 4 + off, 2 + off, 0]), edit gains)
-  expect peak.windows == [2, 3, 4, 2, none]
-}
-
-test "a slide drops a site rather than move it past an end or across a gap" {
-  space = Space(encode(["ACG", "ACNGT", "ACG"], dna), 2, :letters)
-  expect shifted(space, aligned(space, [0, 0, 1]), 1).windows == [1, none, none]
-  expect shifted(space, aligned(space, [0, 1, 1]), -1).windows == [none, none, 0]
-}
-
 test "sampling gets from a wrong guess to the shared word" {
   space = gattacag_space()
   var rng = random.new(each(0..5))
@@ -71,7 +45,8 @@ test "sampling ends on a peak that's at least as high as every climb along the w
   for sweep in 1..=sweeps {
     for track in 0..60 { redraw(space, edit current, track, edit gains, edit replay) }
     if sweep % sweeps_per_climb == 0 or sweep == sweeps {
-      expect climb(space, current, edit gains).score(space) <= best.score(space) + least_gain
+      expect climb_briefly(space, current, edit gains).score(space)
+        <= best.score(space) + least_gain
     }
   }
 

@@ -2,14 +2,16 @@
 
 import parallel
 import random
-import ./alignment { Alignment }
+import ./alignment { Alignment, is_shared, min_sites }
 import ./background { fit }
+import ./climb { climb_to_peak }
 import ./dataset { Dataset }
 import ./families { unblended }
 import ./guess
 import ./options { Options, background_for }
-import ./sampler { best_shift, climb_to_peak, is_shared, min_sites, sample }
+import ./sampler { sample }
 import ./sites { Site, has_window, is_open_site, one_per_sequence }
+import ./slide { best_slide }
 import ./space { Space, are_tracks_of }
 import ./strands { end_to_end, first_way_round, folded, windows_survive_joining }
 
@@ -74,7 +76,7 @@ fn climb_from_copies(space: Space, word: [u8]) -> Alignment {
 
   // If the word is one part of a motif, a climb could drop its copies before they'd slid to the
   // rest.
-  climb_to_peak(space, best_shift(space, guess.only_at(space, word)))
+  climb_to_peak(space, best_slide(space, guess.only_at(space, word)))
 }
 
 pub spec fn is_searchable(dataset: Dataset, width: Int) -> Bool {

@@ -16,7 +16,7 @@ test "a search keeps the best of its restarts, which each get their own guess an
   for restart in 0..restarts {
     var rng = random.stream(seed, restart)
     start = if 2 * restart < restarts {
-      results.push(climb_to_peak(space, best_shift(space, guess.only_at(space, words[restart]))))
+      results.push(climb_to_peak(space, best_slide(space, guess.only_at(space, words[restart]))))
       guess.around(space, words[restart])
     } else {
       guess.at_random(space, edit rng)
