@@ -18,7 +18,9 @@ pub data Options {
   background: Background? = none,
   // How many shuffles a motif has to beat. Noise beats them all at most once in `trials + 1` times.
   trials: Positive = 19,
-  // How many fresh guesses each search starts from.
+  // How many guesses each search runs the sampler from. Up to half, rounded up, are built around an
+  // unusually common word, and the rest are random. The search also climbs, without sampling, from
+  // just the sequences that hold each of those words, and once from no sites at all.
   restarts: Positive = 5,
   // How many times each sequence's site is redrawn after each guess.
   sweeps: Positive = 100,

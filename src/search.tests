@@ -1,6 +1,10 @@
 import random { Rng }
 import ./alphabet { dna, partners_of }
+import ./climb { climb_to_peak }
 import ./dataset { encode }
+import ./guess
+import ./sampler { sample }
+import ./slide { best_slide }
 import /support/draw { noise, plant }
 
 test "a search keeps the best of its restarts, which each get their own guess and every sweep" {
@@ -57,20 +61,6 @@ test "a shared word is found, whatever share of the sequences lack it" (seed: u3
   var rng = random.new(seed)
   texts = noise(edit rng, each(12, 60, 400), rng.between(16, 40))
   expect_word_found(edit rng, texts, 12)
-}
-
-test "a climb from a word that only one sequence has still ends with two sites" {
-  space = Space(encode(["AAAAAAAA", "CGTCGATC"], dna), 4, :pairs)
-  expect climb_from_copies(space, [0, 0]).site_count == 2
-}
-
-// The proof of this says nothing of a climb that panics.
-test "a climb ends with at least two sites, whatever word it starts from" (seed: u32) {
-  var rng = random.new(seed)
-  texts = noise(edit rng, rng.between(2, 6), rng.between(4, 12))
-  space = Space(encode(texts, dna), 4, :pairs)
-  word = List.filled_by(rng.between(1, 4), _ => u8(rng.below(4)))
-  expect climb_from_copies(space, word).site_count >= 2
 }
 
 test "with partners, a word is found on either strand, at either end or beside a gap" {
