@@ -2,6 +2,7 @@ import random { Rng }
 import ./alphabet { dna, partners_of }
 import ./climb { climb_to_peak }
 import ./dataset { encode }
+import ./enrichment { enriched_words }
 import ./guess
 import ./sampler { sample }
 import ./slide { best_slide }
@@ -14,7 +15,7 @@ test "a search keeps the best of its restarts, which each get their own guess an
   (count, length) = each((15, 80), (150, 12))  // A word's own climb tends to win in the second.
   dataset = encode(noise(edit source, count, length), dna)
   space = Space(dataset, 8, :pairs)
-  words = guess.enriched_words(space, restarts)
+  words = enriched_words(space, restarts)
 
   var results: List<Alignment> = [climb_to_peak(space, Alignment(space))]
   for restart in 0..restarts {

@@ -86,3 +86,9 @@ pub fn Space.word(self, track: Size, window: Size) -> [u8] {
   start = @tracks[track].starts[window]
   @tracks[track].codes[start..start + @width]
 }
+
+// Returns the `size` codes in the middle of the window that begins at `start`.
+pub fn Space.middle(self, track: Track, start: Size, size: Size) -> [u8] {
+  first = start + (@width - size) / 2
+  track.codes[first..first + size]
+}

@@ -3,7 +3,8 @@
 import random { Rng }
 import ./alignment { Alignment, is_shared, min_sites }
 import ./climb { climb_to_peak }
-import ./guess { enriched_words }
+import ./enrichment { enriched_words }
+import ./guess
 import ./sampler { sample }
 import ./slide { best_slide }
 import ./space { Space }
