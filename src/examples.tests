@@ -1,4 +1,4 @@
-// What the tests of the sampler and of its moves share.
+// What the tests of the search's parts share.
 
 import ./alignment { Alignment }
 import ./alphabet { dna }

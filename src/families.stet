@@ -26,14 +26,20 @@ pub fn unblended(space: Space, alignment: Alignment) -> Alignment {
   // The blend may have had this family's sites a little to one side, or lacked some of them. A
   // climb mends that, but mustn't keep what it takes back from the other families.
   var climbed = climb_to_peak(space, family)
-  for index, track in space.tracks {
-    if family.windows[index] is not none or climbed.site_count == min_sites { continue }
-    theirs = track.starts[alignment.windows[index] else continue]
-    ours = track.starts[climbed.windows[index] else continue]
-    if (ours - theirs).abs() < space.width { climbed.set(space, index, none) }
+  for track in 0..space.tracks.size {
+    is_taken_back = family.windows[track] is none and overlap(space, track, climbed, alignment)
+    if is_taken_back and climbed.site_count > min_sites { climbed.set(space, track, none) }
   }
 
   one_family(space, climbed)
+}
+
+// Whether both alignments have a site in this track, and those share a position.
+fn overlap(space: Space, track: Size, one: Alignment, other: Alignment) -> Bool {
+  starts = space.tracks[track].starts
+  one.windows[track] is some(ours)
+    and other.windows[track] is some(theirs)
+    and (starts[ours] - starts[theirs]).abs() < space.width
 }
 
 // Keeps the better of two families, which may itself be a blend of others.

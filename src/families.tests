@@ -1,5 +1,6 @@
 import ./alphabet { dna }
 import ./dataset { encode }
+import ./examples { aligned }
 
 // Gives each text a site at this start, and returns the words that are left once it's unblended.
 fn kept(texts: [Text], start: Size, width: Int) -> List<Text> {
@@ -39,4 +40,12 @@ test "columns that vary independently don't make families" {
 test "a family that the blend had to one side is slid back" {
   flanked = List.filled_by(8, at => "{Char("ACGT"[at % 4])}ATGACACGTG")
   expect kept(flanked + List.filled(3, "CCCTTTGGAA"), 0, 10) == List.filled(8, "ATGACACGTG")
+}
+
+test "two sites overlap if they're less than a width apart, counting any gap between" {
+  space = Space(encode(["ACGTANCGT"], dna), 3, :letters)
+  first = aligned(space, [0])
+  expect overlap(space, 0, first, aligned(space, [each(0..3)]))
+  expect not overlap(space, 0, aligned(space, [2]), aligned(space, [3]))
+  expect not overlap(space, 0, first, aligned(space, [none]))
 }
