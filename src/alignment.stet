@@ -27,7 +27,7 @@ pub fn Alignment.new(space: Space) -> Alignment {
   claim result.windows.size == space.tracks.size
   claim every window in result.windows { window is none }
 
-  stride = stride_for(space.pseudocounts.size)
+  stride = stride_for(space.symbol_count)
   var count_logs = List.filled(space.width * stride, F32(0))
   for column in 0..space.width {
     for symbol, logs in space.count_logs { count_logs[column * stride + symbol] = logs[0] }
@@ -85,8 +85,7 @@ pub fn Alignment.score_windows(self, space: Space, track: Size, edit gains: List
   require @windows[track] is none
 
   odds_of_a_site = F64(@site_count + 1) / F64(space.tracks.size - @site_count)
-  column_total = F64(@site_count) + space.pseudocounts.sum()
-  common = F32(odds_of_a_site.ln() - F64(space.width) * column_total.ln())
+  common = F32(odds_of_a_site.ln() - @log_column_totals(space))
 
   gains.clear()
   gains.extend(space.tracks[track].base_odds)
@@ -121,10 +120,15 @@ pub fn Alignment.choose_site(
 // How strongly these sites draw one more, which has this word. The difference between two
 // alignments' pulls is the log odds that it belongs with the first.
 pub fn Alignment.pull(self, space: Space, word: [u8]) -> F64 {
-  column_total = F64(@site_count) + space.pseudocounts.sum()
-  var total = F64(@site_count + 1).ln() - F64(space.width) * column_total.ln()
+  var total = F64(@site_count + 1).ln() - @log_column_totals(space)
   for column, symbol in word { total += @count_logs[column * @stride + symbol] }
   total
+}
+
+// A symbol's chance in a column is its count over the column's total, both with the pseudocounts.
+// Every column has the same total, and this is the log of their product.
+fn Alignment.log_column_totals(self, space: Space) -> F64 {
+  F64(space.width) * (F64(@site_count) + space.pseudocounts.sum()).ln()
 }
 
 pub fn Alignment.consensus(self, space: Space) -> List<u8> {

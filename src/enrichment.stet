@@ -30,7 +30,7 @@ data Candidate { number: Int, surprise: F64 }
 
 // Words are just long enough that most don't recur by chance, and no longer than a site.
 fn numbering_for(space: Space, window_count: Int) -> Numbering {
-  base = max(2, space.pseudocounts.size)
+  base = max(2, space.symbol_count)
   var size = 1
   while size < space.width and base.pow(size) < window_count { size += 1 }
   Numbering { base, size }

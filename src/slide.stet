@@ -24,7 +24,7 @@ pub fn best_slide(space: Space, alignment: Alignment) -> Alignment {
 // each column that a slide could bring in just once.
 fn most_agreeing_offset(space: Space, alignment: Alignment) -> Int {
   reach = space.width - 1
-  var columns = List.filled(space.width + 2 * reach, List.filled(space.pseudocounts.size, 0))
+  var columns = List.filled(space.width + 2 * reach, List.filled(space.symbol_count, 0))
   for index, track in space.tracks {
     window = alignment.windows[index] else continue
     first = track.starts[window] - reach

@@ -17,6 +17,7 @@ pub data Track {
 
 pub data Space {
   width: Width,
+  symbol_count: Size,
   tracks: List<Track>,
   model: Model,
   // The Dirichlet prior of a column, as a made-up count for each symbol.
@@ -45,7 +46,7 @@ pub fn Space.new(dataset: Dataset, width: Width, background: Background) -> Spac
     List.filled_by(tracks.size + 1, count => F32((F64(count) + pseudocount).ln()))
   })
 
-  Space { width, tracks, model, pseudocounts, count_logs }
+  Space { width, symbol_count: dataset.symbol_count, tracks, model, pseudocounts, count_logs }
 }
 
 // Whether the tracks are different sequences of the dataset, in order, and their windows are open.
