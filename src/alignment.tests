@@ -1,11 +1,13 @@
 import random
-import ./alphabet { dna, hidden }
+import ./alphabet { hidden }
 import ./background { Background }
-import ./dataset { Dataset, encode }
+import ./dataset { Dataset }
+import ./examples { dna_space }
+import ./layout { Layout }
 
 test "a score that was worked out by hand" {
   // Each symbol is a quarter of the data, so its pseudocount is 1/2. NN has no windows.
-  space = Space(encode(["ACG", "NN", "TTGAC"], dna), 2, :letters)
+  space = dna_space(["ACG", "NN", "TTGAC"], 2, :letters)
   var alignment = Alignment(space)
   expect alignment.score(space) == 0.0
 
@@ -26,7 +28,8 @@ test "a window's gain is what a site there adds to the score" (seed: u32) {
     if rng.chance(0.1) { hidden } else { u8(rng.below(symbol_count)) }
   }))
 
-  space = Space(Dataset { symbol_count, sequences }, rng.between(1, 5), each(Background.all))
+  space =
+    Space(Layout(Dataset { symbol_count, sequences }), rng.between(1, 5), each(Background.all))
   var alignment = Alignment(space), gains = List<F32>()
   for step in 0..2 * space.tracks.size {
     track = step % space.tracks.size

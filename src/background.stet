@@ -1,7 +1,8 @@
 // What the sequences would look like with no motif in them.
 
 import ./alphabet { Partners, hidden }
-import ./dataset { Dataset, stretches }
+import ./dataset { stretches }
+import ./layout { Layout }
 
 // With `letters`, each symbol is drawn by itself. With `pairs`, it depends on the one before it, as
 // in a first-order Markov chain, so that runs such as AAAA or CACA are no surprise.
@@ -27,11 +28,11 @@ data Composition { log_shares: List<F64>, log_totals: List<F64> }
 // root of this) of what its letters predict, until plenty of data says otherwise.
 const pair_smoothing = 50.0
 
-// Fits each sequence's model to the positions that aren't hidden. A dataset with partners has to
-// have its strands laid end to end already.
-pub fn fit(dataset: Dataset, background: Background) -> Model {
-  symbol_count = dataset.symbol_count
-  counts = dataset.sequences.map(codes => count_symbols(codes, symbol_count))
+// Fits each sequence's model to the positions that aren't hidden. On both strands, that takes in
+// its reverse complement too.
+pub fn fit(layout: Layout, background: Background) -> Model {
+  symbol_count = layout.symbol_count
+  counts = layout.rows.map(codes => count_symbols(codes, symbol_count))
   pooled = List.filled_by(symbol_count, symbol => counts.sum(own => own[symbol]))
   total = F64(pooled.sum() + symbol_count)
   frequencies = pooled.map(count => F64(count + 1) / total)
@@ -40,14 +41,14 @@ pub fn fit(dataset: Dataset, background: Background) -> Model {
   shares = counts.map(own => own_shares(own, frequencies, weight))
   lifts = match background {
     :letters => List.filled(symbol_count, List.filled(symbol_count, 1.0))
-    :pairs => pair_lifts(dataset, frequencies, shares)
+    :pairs => pair_lifts(layout, frequencies, shares)
   }
 
   Model {
     frequencies,
     compositions: shares.map(own => Composition(own, lifts)),
     log_lifts: lifts.map(row => logs(row)),
-    partners: dataset.partners,
+    partners: layout.partners,
   }
 }
 
@@ -92,11 +93,11 @@ fn own_shares(counts: [Int], frequencies: [F64], weight: F64) -> List<F64> {
 
 // A pair is expected by its own sequence's shares. Going by all the data's, G would seem to attract
 // C just because both are common in the same sequences.
-fn pair_lifts(dataset: Dataset, frequencies: [F64], shares: [List<F64>]) -> List<List<F64>> {
+fn pair_lifts(layout: Layout, frequencies: [F64], shares: [List<F64>]) -> List<List<F64>> {
   size = frequencies.size
   made_up = frequencies.map(frequency => pair_smoothing * F64(size) * frequency)
   var seen = List.filled(size, made_up), expected = List.filled(size, made_up)
-  for sequence, codes in dataset.sequences {
+  for sequence, codes in layout.rows {
     var followed = List.filled(size, 0.0)
     for stretch in stretches(codes) {
       for at in stretch.start + 1..stretch.end {

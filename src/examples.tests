@@ -2,8 +2,15 @@
 
 import ./alignment { Alignment }
 import ./alphabet { dna }
+import ./background { Background }
 import ./dataset { encode }
+import ./layout { Layout }
+import ./sites { Width }
 import ./space { Space }
+
+pub fn dna_space(texts: [Text], width: Width, background: Background) -> Space {
+  Space(Layout(encode(texts, dna)), width, background)
+}
 
 pub fn aligned(space: Space, windows: [Size?]) -> Alignment {
   var alignment = Alignment(space)
@@ -16,5 +23,5 @@ pub fn gattacag_space() -> Space {
   texts: List<Text> = [
     "CCGATTACAGTT", "TCGGATTACAGCC", "CTGTGATTACAGGA", "TAGATTACAGAG", "CCCGGCCTCGCC",
   ]
-  Space(encode(texts, dna), 8, :letters)
+  dna_space(texts, 8, :letters)
 }

@@ -1,10 +1,8 @@
-import ./alphabet { dna }
-import ./dataset { encode }
-import ./examples { aligned }
+import ./examples { aligned, dna_space }
 
 // Gives each text a site at this start, and returns the words that are left once it's unblended.
 fn kept(texts: [Text], start: Size, width: Int) -> List<Text> {
-  space = Space(encode(texts, dna), width, :letters)
+  space = dna_space(texts, width, :letters)
   var whole = Alignment(space)
   for track in 0..texts.size { whole.set(space, track, start) }
 
@@ -43,7 +41,7 @@ test "a family that the blend had to one side is slid back" {
 }
 
 test "two sites overlap if they're less than a width apart, counting any gap between" {
-  space = Space(encode(["ACGTANCGT"], dna), 3, :letters)
+  space = dna_space(["ACGTANCGT"], 3, :letters)
   first = aligned(space, [0])
   expect overlap(space, 0, first, aligned(space, [each(0..3)]))
   expect not overlap(space, 0, aligned(space, [2]), aligned(space, [3]))

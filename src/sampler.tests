@@ -1,12 +1,10 @@
-import ./alphabet { dna }
 import ./climb { improve, least_gain }
-import ./dataset { encode }
-import ./examples { aligned, gattacag_space }
+import ./examples { aligned, dna_space, gattacag_space }
 import ./guess { at_random }
 import /support/draw { noise }
 
 test "redraws visit each alignment as often as its score says they should" {
-  space = Space(encode(["ACG", "CGT", "ACC"], dna), 2, :letters)
+  space = dna_space(["ACG", "CGT", "ACC"], 2, :letters)
   var weights = Map<List<Size?>, F64>()
   choices: List<Size?> = [none, 0, 1]
   for number in 0..27 {
@@ -37,7 +35,7 @@ test "sampling gets from a wrong guess to the shared word" {
 test "sampling ends on a peak that's at least as high as every climb along the way" {
   sweeps = each(7, 125)
   var rng = random.new(each(0..6))
-  space = Space(encode(noise(edit rng, 60, 40), dna), 8, :pairs)
+  space = dna_space(noise(edit rng, 60, 40), 8, :pairs)
   var current = at_random(space, edit rng), gains = List<F32>()
   var replay = copy rng
   var best = sample(space, current, sweeps, edit rng)

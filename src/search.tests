@@ -14,7 +14,7 @@ test "a search keeps the best of its restarts, which each get their own guess an
   var source = random.new(seed)
   (count, length) = each((15, 80), (150, 12))  // A word's own climb tends to win in the second.
   dataset = encode(noise(edit source, count, length), dna)
-  space = Space(dataset, 8, :pairs)
+  space = Space(Layout(dataset), 8, :pairs)
   words = enriched_words(space, restarts)
 
   var results: List<Alignment> = [climb_to_peak(space, Alignment(space))]
@@ -78,7 +78,7 @@ test "a search of noise does at least as well as a poor choice of two sites" (se
   var rng = random.new(seed)
   dataset = encode(noise(edit rng, rng.between(100, 400), rng.between(8, 20)), dna)
   width = rng.between(1, 6)
-  space = Space(dataset, width, :pairs)
+  space = Space(Layout(dataset), width, :pairs)
   var pair = Alignment(space), poorest = F64.infinity()
   for first in 0..space.tracks[0].starts.size {
     for second in 0..space.tracks[1].starts.size {

@@ -1,10 +1,12 @@
 // The windows that a search chooses among, and all that can be worked out before it starts.
 
 import ./background { Background, Model, fit }
-import ./dataset { Dataset, Stretch, stretches }
+import ./dataset { Stretch, stretches }
+import ./layout { Layout }
 import ./sites { Width, has_window, is_open, open_starts }
 
-// A sequence that has room for a site. Its windows are numbered by their positions in `starts`.
+// A sequence's row, if it has room for a site. Its windows are numbered by their positions in
+// `starts`.
 pub data Track {
   sequence: Size,
   codes: List<u8>,
@@ -26,13 +28,13 @@ pub data Space {
   count_logs: List<List<F32>>,
 }
 
-pub fn Space.new(dataset: Dataset, width: Width, background: Background) -> Space {
-  claim result.width == width and are_tracks_of(dataset, width, result.tracks)
-  claim result.tracks.size == dataset.sequences.count(codes => has_window(codes, width))
+pub fn Space.new(layout: Layout, width: Width, background: Background) -> Space {
+  claim result.width == width and are_tracks_of(layout, width, result.tracks)
+  claim result.tracks.size == layout.rows.count(codes => has_window(codes, width))
 
-  model = fit(dataset, background)
+  model = fit(layout, background)
   var tracks = List<Track>()
-  for sequence, codes in dataset.sequences {
+  for sequence, codes in layout.rows {
     invariant every earlier in tracks { earlier.sequence < sequence }
 
     track = Track(sequence, codes, width, model)
@@ -40,23 +42,21 @@ pub fn Space.new(dataset: Dataset, width: Width, background: Background) -> Spac
   }
 
   // This is 2 for DNA and about 4.5 for proteins, whose columns take more sites to learn.
-  prior_weight = F64(dataset.symbol_count).sqrt()
+  prior_weight = F64(layout.symbol_count).sqrt()
   pseudocounts = model.frequencies.map(frequency => prior_weight * frequency)
   count_logs = pseudocounts.map(pseudocount => {
     List.filled_by(tracks.size + 1, count => F32((F64(count) + pseudocount).ln()))
   })
 
-  Space { width, symbol_count: dataset.symbol_count, tracks, model, pseudocounts, count_logs }
+  Space { width, symbol_count: layout.symbol_count, tracks, model, pseudocounts, count_logs }
 }
 
-// Whether the tracks are different sequences of the dataset, in order, and their windows are open.
-pub spec fn are_tracks_of(dataset: Dataset, width: Int, tracks: [Track]) -> Bool {
+// Whether the tracks are different rows of the layout, in order, and their windows are open.
+pub spec fn are_tracks_of(layout: Layout, width: Int, tracks: [Track]) -> Bool {
   every index, track in tracks {
-    track.sequence < dataset.sequences.size
+    track.sequence < layout.rows.size
       and (every earlier in 0..index { tracks[earlier].sequence < track.sequence })
-      and every start in track.starts {
-        is_open(dataset.sequences[track.sequence], start, start + width)
-      }
+      and every start in track.starts { is_open(layout.rows[track.sequence], start, start + width) }
   }
 }
 

@@ -1,8 +1,8 @@
 // Moves between the two strands of a sequence.
 
-import ./alphabet { Partners, hidden }
+import ./alphabet { Partners }
 import ./dataset { Dataset }
-import ./sites { Site, Width, commonest, count_column, has_window, is_open }
+import ./sites { Site, Width, commonest, count_column }
 
 // Turns round each sequence that comes after its reverse complement. So if both strands are
 // searched, the result is the same whichever of them the caller wrote.
@@ -37,21 +37,6 @@ pub fn as_written(site: Site, written: Dataset) -> Site {
   }
 }
 
-// Follows each sequence with a hidden position and then its reverse complement. One site in that is
-// one site on either strand, so the sampler needn't know about strands.
-pub fn end_to_end(dataset: Dataset, partners: Partners) -> Dataset {
-  claim is_end_to_end(result, dataset, partners)
-
-  joined = dataset.sequences.map(codes => codes + [hidden] + partners.reverse_complement(codes))
-  Dataset { ..dataset, sequences: joined }
-}
-
-// Takes a site that was found in `end_to_end(dataset)` back to the dataset.
-pub fn folded(site: Site, dataset: Dataset) -> Site {
-  size = dataset.sequences[site.sequence].size
-  if site.end <= size { site } else { mirrored(site, 2 * size + 1) }
-}
-
 // Swaps every site's strand, if that makes the consensus come earlier in the alphabet's order.
 // Where a column has a tie, one consensus isn't the other's reverse complement, so both are
 // counted.
@@ -72,7 +57,7 @@ fn consensus(sites: [Site], dataset: Dataset, width: Width) -> List<Size> {
 }
 
 // Returns where a site is once its sequence, which has this size, is turned round.
-fn mirrored(site: Site, size: Size) -> Site {
+pub fn mirrored(site: Site, size: Size) -> Site {
   Site { ..site, start: size - site.end, end: size - site.start, strand: site.strand.other() }
 }
 
@@ -122,54 +107,4 @@ pub spec fn reads_the_same(dataset: Dataset, site: Site) -> Bool {
     and every at in site.start..site.end {
       codes[at] == partners.facing(codes[site.start + site.end - 1 - at])
     }
-}
-
-pub spec fn is_end_to_end(joined: Dataset, dataset: Dataset, partners: Partners) -> Bool {
-  joined.sequences.size == dataset.sequences.size and every sequence, codes in dataset.sequences {
-    has_both_strands(joined.sequences[sequence], codes, partners)
-  }
-}
-
-spec fn has_both_strands(both: [u8], codes: [u8], partners: Partners) -> Bool {
-  both.size == 2 * codes.size + 1 and both[codes.size] == hidden and every at, code in codes {
-    both[at] == code and both[2 * codes.size - at] == partners.facing(code)
-  }
-}
-
-// An open window lies within one of the strands, and so is open in the sequence itself.
-proof fn window_folds(both: [u8], codes: [u8], partners: Partners, start: Int, end: Int) {
-  require has_both_strands(both, codes, partners), is_open(both, start, end)
-  claim if end <= codes.size {
-    is_open(codes, start, end)
-  } else {
-    is_open(codes, both.size - end, both.size - start)
-  }
-}
-
-pub proof fn windows_survive_joining(
-  joined: Dataset,
-  dataset: Dataset,
-  partners: Partners,
-  width: Int,
-) {
-  require is_end_to_end(joined, dataset, partners)
-  claim joined.sequences.count(codes => has_window(codes, width))
-    == dataset.sequences.count(codes => has_window(codes, width))
-
-  prove every sequence, codes in dataset.sequences {
-    has_window(joined.sequences[sequence], width) == has_window(codes, width)
-  } by {
-    window_survives_joining(joined.sequences[sequence], codes, partners, width)
-  }
-}
-
-proof fn window_survives_joining(both: [u8], codes: [u8], partners: Partners, width: Int) {
-  require has_both_strands(both, codes, partners)
-  claim has_window(both, width) == has_window(codes, width)
-
-  prove every start in 0..both.size {
-    if is_open(both, start, start + width) { has_window(codes, width) }
-  } by {
-    window_folds(both, codes, partners, start, start + width)
-  }
 }
