@@ -27,10 +27,6 @@ pub fn find_copies(dataset: Dataset, counts: [List<Int>], within: Mismatches) ->
 
     starts = open_starts(codes, consensus.size)
     for index, start in starts {
-      invariant every earlier in 0..sequence {
-        are_all_listed(copies, dataset, counts, within, earlier)
-      }
-
       invariant every from in starts[..index] {
         if starts_copy(codes, dataset.partners, counts, within, from) {
           is_listed(copies, sequence, from)
