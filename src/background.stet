@@ -23,7 +23,7 @@ pub type Model {
 // lift. `log_totals` has what those add up to after each symbol.
 data Composition { log_shares: List<F64>, log_totals: List<F64> }
 
-// In a small dataset, many of the copies of a pair can be the motif's own, and a model that learned
+// In a small dataset, many of a pair's occurrences can be the motif's own, and a model that learned
 // those would explain the motif away. So a pair is expected to be within about 14% (one over the
 // root of this) of what its letters predict, until plenty of data says otherwise.
 const pair_smoothing = 50.0
