@@ -1,7 +1,7 @@
 // Finds every run of symbols that's close to a motif's consensus, so that it can be masked, and
 // kept out of later motifs' shuffles.
 
-import ./alphabet { Partners }
+import ./alphabet { Partners, hidden }
 import ./dataset { Dataset }
 import ./sites { Site, commonest, cover, is_first_commonest, is_open, open_starts }
 
@@ -47,6 +47,10 @@ pub fn find_copies(dataset: Dataset, counts: [List<Int>], within: Mismatches) ->
 // Whether a copy lies anywhere in these codes.
 pub fn has_copy(codes: [u8], partners: Partners?, counts: [List<Int>], within: Mismatches) -> Bool {
   require counts.size >= 1
+  require if partners is some(paired) {
+    every code in codes { code == hidden or code < paired.codes.size }
+  }
+
   claim result == any start in 0..codes.size { starts_copy(codes, partners, counts, within, start) }
 
   consensus = consensus_of(counts)

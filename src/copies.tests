@@ -35,3 +35,12 @@ test "a tied column matches only the symbol that the consensus has" {
   copies = find_copies(encode(["ACGT"], dna), [[0, 2, 2, 1]], 0)
   expect copies == [Site { sequence: 0, start: 1, end: 2 }]
 }
+
+test "codes have a copy if it's on a strand that's searched" {
+  (text, on_one_strand, on_both) =
+    each(("GATCCCC", true, true), ("GACCATC", false, true), ("GACTCCC", false, false))
+
+  codes = encode([text], dna).sequences[0]
+  expect has_copy(codes, none, counts_of("GAT"), 0) == on_one_strand
+  expect has_copy(codes, partners_of(dna), counts_of("GAT"), 0) == on_both
+}

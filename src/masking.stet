@@ -33,6 +33,8 @@ pub fn Masking.add_copies(edit self, counts: [List<Int>], within: Mismatches) {
 // masked, and that reaches into `part`. The rest of the copy may lie under a mask, as it may in the
 // real data.
 pub fn Masking.has_copy_in(self, sequence: Size, codes: [u8], part: Stretch) -> Bool {
+  require codes.size == @whole.sequences[sequence].size, part.end <= codes.size
+
   @patterns.any(pattern => {
     reach = pattern.counts.size - 1
     first = max(part.start - reach, 0)

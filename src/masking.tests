@@ -1,4 +1,4 @@
-import ./alphabet { dna, partners_of }
+import ./alphabet { dna }
 import ./dataset { encode }
 import /support/counts { counts_of }
 
@@ -21,17 +21,13 @@ test "a copy is masked even if a site has masked part of it" {
 }
 
 test "a shuffle has a copy if one reaches into the part, even from under a mask" {
-  (text, on_one_strand, on_both) =
-    each(("NNTCCCC", true, true), ("NNCCATC", false, true), ("NNCTCCC", false, false))
-
-  partners = each(none, partners_of(dna))
-  whole = encode(["GACCCCT"], dna, partners)
+  (text, expected) = each(("NNTCCCC", true), ("NNCCATC", false), ("NNCTCCC", false))
+  whole = encode(["GACCCCT"], dna)
   var masking = Masking(whole)
   masking.add_sites([Site { sequence: 0, start: 0, end: 2 }])
   masking.add_copies(counts_of("GAT"), 0)
   codes = encode([text], dna).sequences[0]
-  expect masking.has_copy_in(0, codes, Stretch { start: 2, end: 7 })
-    == if partners is none { on_one_strand } else { on_both }
+  expect masking.has_copy_in(0, codes, Stretch { start: 2, end: 7 }) == expected
 }
 
 test "a copy that lies wholly outside the part doesn't count" {

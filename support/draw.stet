@@ -5,6 +5,8 @@ import random { Rng }
 import ./reading { turned }
 
 pub fn noise(edit rng: Rng, count: Size, length: Size, letters: Str = "ACGT") -> List<Text> {
+  require letters.size >= 1
+
   List.filled_by(count, _ => {
     List.filled_by(length, _ => letters[rng.below(letters.size)]).utf8_lossy()
   })
@@ -35,6 +37,10 @@ pub fn plant(
   strands: Strands = :given,
   clear_of: [Site] = [],
 ) -> List<Site> {
+  require letters.size >= 1, redrawn + changed <= word.size
+  require changed == 0 or any letter in letters.bytes { letter != letters[0] }
+  require every text in sequences { word.size <= text.size }
+
   var sites = List<Site>()
   for sequence, edit text in sequences {
     taken = clear_of.filter(site => site.sequence == sequence)
@@ -53,7 +59,7 @@ pub fn plant(
 fn free_start(edit rng: Rng, length: Size, width: Size, taken: [Site]) -> Size {
   starts = List.filled_by(length - width + 1, start => start)
   free = starts.filter(start => taken.all(site => start + width <= site.start or site.end <= start))
-  free[rng.below(free.size)]
+  rng.choice(free) else panic("there's no room for the word")
 }
 
 fn varied(edit rng: Rng, word: [u8], redrawn: Size, changed: Size, letters: [u8]) -> List<u8> {
